@@ -1,0 +1,90 @@
+// What follows from a list of statements that one deposit lies over another.
+import arrays
+
+// The student names a deposit by one key, so there's at most one for each letter.
+pub const max_deposits = 26
+
+pub type DepositId = Size where it < max_deposits
+
+// Says that `upper` lies over `lower`, and so is the later of the two.
+pub data Link { upper: DepositId, lower: DepositId }
+
+// Whether the links lead down from `upper` to `lower`, in one step or more. The lemmas below tie
+// this to chains and to dates.
+pub spec fn leads_down(links: [Link], upper: DepositId, lower: DepositId) -> Bool {
+  last = links.last() else return false
+  rest = links[..links.size - 1]
+  leads_down(rest, upper, lower)
+    or ((upper == last.upper or leads_down(rest, upper, last.upper))
+      and (lower == last.lower or leads_down(rest, last.lower, lower)))
+}
+
+// Every order that some links imply, worked out once.
+pub type Order { pub readonly lies_over: [[Bool; max_deposits]; max_deposits] }
+
+pub fn Order.of(links: [Link]) -> Order {
+  claim every upper: DepositId, lower: DepositId {
+    result.is_later(upper, lower) == leads_down(links, upper, lower)
+  }
+
+  var order = Order { lies_over: [[false; max_deposits]; max_deposits] }
+  for done, link in links {
+    invariant every upper: DepositId, lower: DepositId {
+      order.is_later(upper, lower) == leads_down(links[..done], upper, lower)
+    }
+
+    order = order.with_link(link)
+  }
+
+  order
+}
+
+pub fn Order.is_later(self, upper: DepositId, lower: DepositId) -> Bool { @lies_over[upper][lower] }
+
+fn Order.is_at_or_over(self, upper: DepositId, lower: DepositId) -> Bool {
+  upper == lower or @is_later(upper, lower)
+}
+
+fn Order.with_link(self, link: Link) -> Order {
+  claim every upper: DepositId, lower: DepositId {
+    result.is_later(upper, lower)
+      == (@is_later(upper, lower)
+        or (@is_at_or_over(upper, link.upper) and @is_at_or_over(link.lower, lower)))
+  }
+
+  Order {
+    lies_over: arrays.filled_by(upper => {
+      if not @is_at_or_over(upper, link.upper) { return @lies_over[upper] }
+      arrays.filled_by(lower => @is_later(upper, lower) or @is_at_or_over(link.lower, lower))
+    }),
+  }
+}
+
+// Leaves out each link that a longer chain already implies, as a sequence diagram does.
+pub fn direct_links(links: [Link]) -> List<Link> {
+  claim every link in result { links.has(link) }
+
+  order = Order.of(links)
+  links.filter(link => {
+    not links.any(first => first.upper == link.upper and order.is_later(first.lower, link.lower))
+  })
+}
+
+// A time for each deposit, which stands for one way that history might have gone.
+pub data Dating { times: [Int; max_deposits] }
+
+pub spec fn Dating.agrees_with(self, link: Link) -> Bool { @times[link.upper] > @times[link.lower] }
+
+// Any dating that agrees with each link agrees with all that they lead to.
+pub proof fn dating_follows(links: [Link], dating: Dating, upper: DepositId, lower: DepositId) {
+  require every link in links { dating.agrees_with(link) }
+
+  claim if leads_down(links, upper, lower) { dating.times[upper] > dating.times[lower] }
+
+  if links.last() is some(last) {
+    rest = links[..links.size - 1]
+    dating_follows(rest, dating, upper, lower)
+    dating_follows(rest, dating, upper, last.upper)
+    dating_follows(rest, dating, last.lower, lower)
+  }
+}
