@@ -88,3 +88,81 @@ pub proof fn dating_follows(links: [Link], dating: Dating, upper: DepositId, low
     dating_follows(rest, dating, last.lower, lower)
   }
 }
+
+pub proof fn leading_down_is_transitive(
+  links: [Link],
+  top: DepositId,
+  middle: DepositId,
+  bottom: DepositId,
+) {
+  claim if leads_down(links, top, middle) and leads_down(links, middle, bottom) {
+    leads_down(links, top, bottom)
+  }
+
+  if links.last() is some(last) {
+    rest = links[..links.size - 1]
+    leading_down_is_transitive(rest, top, middle, bottom)
+    leading_down_is_transitive(rest, top, middle, last.upper)
+    leading_down_is_transitive(rest, last.lower, middle, bottom)
+  }
+}
+
+pub proof fn link_leads_down(links: [Link], link: Link) {
+  require links.has(link)
+
+  claim leads_down(links, link.upper, link.lower)
+
+  if links.last() != link { link_leads_down(links[..links.size - 1], link) }
+}
+
+pub proof fn fewer_links_lead_less_far(
+  fewer: [Link],
+  links: [Link],
+  upper: DepositId,
+  lower: DepositId,
+) {
+  require every link in fewer { links.has(link) }
+
+  claim if leads_down(fewer, upper, lower) { leads_down(links, upper, lower) }
+
+  if fewer.last() is some(last) {
+    rest = fewer[..fewer.size - 1]
+    fewer_links_lead_less_far(rest, links, upper, lower)
+    fewer_links_lead_less_far(rest, links, upper, last.upper)
+    fewer_links_lead_less_far(rest, links, last.lower, lower)
+    link_leads_down(links, last)
+    leading_down_is_transitive(links, upper, last.upper, last.lower)
+    leading_down_is_transitive(links, upper, last.lower, lower)
+  }
+}
+
+// Whether each deposit in `chain` is linked to the next, as lying over it.
+pub spec fn is_chain(links: [Link], chain: [DepositId]) -> Bool {
+  every i in 1..chain.size { links.has(Link { upper: chain[i - 1], lower: chain[i] }) }
+}
+
+// Every chain of links leads down…
+pub proof fn chain_leads_down(links: [Link], chain: [DepositId]) {
+  require chain.size >= 2 and is_chain(links, chain)
+
+  claim leads_down(links, chain[0], chain[chain.size - 1])
+
+  end = chain.size - 1
+  link_leads_down(links, Link { upper: chain[end - 1], lower: chain[end] })
+  if chain.size > 2 {
+    chain_leads_down(links, chain[..end])
+    leading_down_is_transitive(links, chain[0], chain[end - 1], chain[end])
+  }
+}
+
+// …and nothing else does, since this finds a chain wherever the links lead down.
+pub spec fn chain_between(links: [Link], upper: DepositId, lower: DepositId) -> [DepositId] {
+  claim result.size >= 1 and result[0] == upper and result[result.size - 1] == lower
+  claim if upper == lower or leads_down(links, upper, lower) { is_chain(links, result) }
+
+  if upper == lower { return [upper] }
+  last = links.last() else return [upper, lower]
+  rest = links[..links.size - 1]
+  if leads_down(rest, upper, lower) { return chain_between(rest, upper, lower) }
+  chain_between(rest, upper, last.upper) + chain_between(rest, last.lower, lower)
+}
