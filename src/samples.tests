@@ -1,0 +1,78 @@
+// A small site that tests can reason about by hand, and random things for a student to do.
+import ./dig { Dig }
+import ./order { DepositId, Link }
+import ./site { Deposit, Find, Site }
+import ./square { Square, all_squares }
+
+pub const gravel: DepositId = 0
+pub const clay: DepositId = 1
+pub const brick: DepositId = 2
+pub const ash: DepositId = 3
+pub const soil: DepositId = 4
+
+pub const shilling: Find = :coin(:shilling, 1605)
+pub const die: Find = :die(:bone, false)
+
+pub fn at(x: Int, y: Int) -> Square { Square.at(x, y) else panic("outside the trench") }
+
+pub fn over(upper: DepositId, lower: DepositId) -> Link { Link { upper, lower } }
+
+// A clay floor in the west (x < 11) meets a brick floor in the east without overlapping it. A
+// square of ash lies on the clay, from (2, 2) to (4, 4), and soil covers everything. The shilling
+// is in the clay at (10, 7), and the die is in the ash at (3, 3).
+pub fn small_site() -> Site {
+  var site = Site.new(Deposit { material: :river_gravel, laid: 1600 })
+  site.begin(Deposit { material: :beaten_clay, laid: 1610 })
+  for square in all_squares {
+    if square.x < 11 {
+      site.heap(square, if square == at(10, 7) { shilling } else { none })
+    }
+  }
+
+  site.begin(Deposit { material: :red_brick, laid: 1620 })
+  for square in all_squares {
+    if square.x >= 11 { site.heap(square) }
+  }
+
+  site.begin(Deposit { material: :wood_ash, laid: 1630 })
+  for square in all_squares {
+    if 2 <= square.x <= 4 and 2 <= square.y <= 4 {
+      site.heap(square, if square == at(3, 3) { die } else { none })
+    }
+  }
+
+  site.begin(Deposit { material: :garden_soil, laid: 1640 })
+  for square in all_squares { site.heap(square) }
+  site
+}
+
+// The small site with its soil off.
+pub fn opened() -> Dig {
+  var dig = Dig.new(small_site())
+  _ = dig.strip()
+  dig
+}
+
+pub type Action = scrape(Square) | strip(Square) | bag | trample | record(u8, u8)
+pub type Actions = List<Action> where it.size <= 40
+
+pub fn act(edit dig: Dig, action: Action) {
+  match action {
+    :scrape(square) => {
+      dig.walk_to(square)
+      _ = dig.scrape()
+    }
+    :strip(square) => {
+      dig.walk_to(square)
+      _ = dig.strip()
+    }
+    :bag | :trample => {
+      dig.walk_to(dig.nearest_find() else dig.position)
+      if action is :bag { _ = dig.bag_find() } else { _ = dig.scrape() }
+    }
+    :record(upper, lower) => {
+      link = over(dig.seen[upper % dig.seen.size], dig.seen[lower % dig.seen.size])
+      dig.diagram.record(link) catch _ {}  // A refusal leaves the diagram as it was.
+    }
+  }
+}
