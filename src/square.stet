@@ -15,6 +15,10 @@ pub table Direction | dx: Int | dy: Int {
   west              | -1      | 0
 }
 
+pub fn Direction.clockwise(self) -> Direction { Direction.all[(Int(self) + 1) % 4] }
+
+pub fn Direction.counterclockwise(self) -> Direction { Direction.all[(Int(self) + 3) % 4] }
+
 // Returns none outside the trench.
 pub fn Square.at(x: Int, y: Int) -> Square? {
   Square { x: try Easting.of(x), y: try Southing.of(y) }

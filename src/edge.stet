@@ -1,0 +1,94 @@
+// Following the edge of a deposit, to see whether it laps over its neighbor or runs beneath it.
+import ./dig { Dig }
+import ./order { DepositId, Link }
+import ./site { contact_below }
+import ./square { Direction, Square, all_squares }
+
+// One side of a square, with a different deposit showing across it.
+pub data Edge { square: Square, side: Direction }
+
+pub type Lie = laps_over | runs_under | unclear
+
+pub data Reading { here: DepositId, across: DepositId, lie: Lie }
+
+// A length of edge that reads the same all along. She ends up at the last of its edges.
+pub data Stretch { edges: List<Edge>, reading: Reading } where not edges.is_empty()
+
+pub fn Stretch.end(self) -> Edge { @edges[@edges.size - 1] }
+
+// Follows the edge of the deposit underfoot clockwise, for as long as it reads the same. It goes on
+// from `previous` if there's one, and otherwise starts at the nearest edge. Returns none if the
+// deposit fills the trench.
+pub fn follow(dig: Dig, previous: Edge?) -> Stretch? {
+  ahead = if previous is some(last) {
+    lap = outline(dig, last)
+    lap[1..] + [last]
+  } else {
+    outline(dig, try nearest_edge(dig))
+  }
+
+  reading = read_edge(dig, ahead[0])
+  length = ahead.find_where(edge => read_edge(dig, edge) != reading) else ahead.size
+  Stretch { edges: ahead[..length], reading }
+}
+
+// The trowel's tip lifts the lip of each deposit, and so reaches only what's directly beneath it.
+fn read_edge(dig: Dig, edge: Edge) -> Reading {
+  beyond = edge.square.next(edge.side) else panic("an edge has a square on both sides")
+  (here, across) = (dig.top(edge.square), dig.top(beyond))
+  lie: Lie = if underside(dig, edge.square) == Link { upper: here, lower: across } {
+    :laps_over
+  } else if underside(dig, beyond) == Link { upper: across, lower: here } {
+    :runs_under
+  } else {
+    :unclear
+  }
+
+  Reading { here, across, lie }
+}
+
+// The contact at the bottom of the deposit that's showing in a square.
+fn underside(dig: Dig, square: Square) -> Link? {
+  for level in reverse 0..dig.level(square) + 1 {
+    if contact_below(dig.site.column(square), level) is some(link) { return link }
+  }
+
+  none
+}
+
+fn nearest_edge(dig: Dig) -> Edge? {
+  patch = all_squares.filter(square => dig.top(square) == dig.top(dig.position))
+  sides = patch.flat_map(square => Direction.all.map(side => Edge { square, side }))
+  sides
+    .filter(edge => has_neighbor(dig, edge))
+    .min_by(edge => edge.square.distance_to(dig.position))
+}
+
+fn has_neighbor(dig: Dig, edge: Edge) -> Bool {
+  edge.square.next(edge.side) is some(beyond) and dig.top(beyond) != dig.top(edge.square)
+}
+
+// One lap of the outline that `start` is on, less the parts where that's the side of the trench.
+fn outline(dig: Dig, start: Edge) -> List<Edge> {
+  require has_neighbor(dig, start)
+
+  var lap = List<Edge>(), edge = start
+  loop {
+    if has_neighbor(dig, edge) { lap.push(edge) }
+    edge = step_clockwise(dig, edge)
+    if edge == start { return lap }
+  }
+}
+
+fn step_clockwise(dig: Dig, edge: Edge) -> Edge {
+  forward = edge.side.clockwise()
+  ahead = next_inside(dig, edge.square, forward) else return Edge { ..edge, side: forward }
+  around = next_inside(dig, ahead, edge.side) else return Edge { ..edge, square: ahead }
+  Edge { square: around, side: edge.side.counterclockwise() }
+}
+
+// The next square that way, if it shows the same deposit.
+fn next_inside(dig: Dig, square: Square, direction: Direction) -> Square? {
+  next = try square.next(direction)
+  if dig.top(next) == dig.top(square) { next } else { none }
+}
