@@ -1,0 +1,83 @@
+// Compares the student's records with the order that the ground reveals. The real history is never
+// consulted, since much of it left no trace.
+import arrays
+import ./order { Dating, Link, Order, leads_down }
+import ./site { Site }
+
+pub type Verdict = right | wrong | unknowable
+
+pub data Mark { record: Link, verdict: Verdict }
+
+// Whether `link` holds in every history that could have left this ground.
+pub spec fn is_revealed(site: Site, link: Link) -> Bool {
+  every dating: Dating {
+    if site.allows(dating) { dating.agrees_with(link) }
+  }
+}
+
+pub spec fn opposite(link: Link) -> Link { Link { upper: link.lower, lower: link.upper } }
+
+pub fn mark(site: Site, records: [Link]) -> List<Mark> {
+  claim result.map(one => one.record) == records
+
+  // She's wrong just when a chain of contacts runs the other way, and right when one runs her way.
+  claim every one in result {
+    (one.verdict is :wrong) == leads_down(site.contacts(), one.record.lower, one.record.upper)
+      and (one.verdict is :right) == leads_down(site.contacts(), one.record.upper, one.record.lower)
+  }
+
+  // She's never marked wrong about an order that the ground couldn't reveal.
+  claim every one in result {
+    if one.verdict is :wrong { is_revealed(site, opposite(one.record)) }
+  }
+
+  // Nor is she marked wrong for what really happened, or right for what didn't.
+  claim every one in result {
+    (one.verdict is not :wrong or one.record.upper < one.record.lower)
+      and (one.verdict is not :right or one.record.upper > one.record.lower)
+  }
+
+  proof contacts_reveal_their_order(site)
+  revealed = Order.of(site.contacts())
+  records.map(record => Mark { record, verdict: judge(revealed, record) })
+}
+
+fn judge(revealed: Order, record: Link) -> Verdict {
+  if revealed.is_later(record.upper, record.lower) {
+    :right
+  } else if revealed.is_later(record.lower, record.upper) {
+    :wrong
+  } else {
+    :unknowable
+  }
+}
+
+// The lines of the site's true diagram that don't follow from her records.
+pub fn missed(site: Site, records: [Link]) -> List<Link> {
+  claim every link in result {
+    is_revealed(site, link) and not leads_down(records, link.upper, link.lower)
+  }
+
+  recorded = Order.of(records)
+  order.direct_links(site.contacts()).filter(link => not recorded.is_later(link.upper, link.lower))
+}
+
+proof fn contacts_reveal_their_order(site: Site) {
+  claim every link: Link {
+    if leads_down(site.contacts(), link.upper, link.lower) {
+      is_revealed(site, link) and link.upper > link.lower
+    }
+  }
+
+  prove every link: Link, dating: Dating {
+    if site.allows(dating) and leads_down(site.contacts(), link.upper, link.lower) {
+      dating.agrees_with(link)
+    }
+  } by {
+    order.dating_follows(site.contacts(), dating, link.upper, link.lower)
+  }
+
+  // The real history is one of those that the ground allows.
+  real = Dating { times: arrays.filled_by(deposit => deposit) }
+  prove site.allows(real)
+}
