@@ -1,7 +1,8 @@
 // A student's session: what each command does to the dig, and what she's told about it.
 import ./dig { Dig }
+import ./edge { Stretch }
 import ./history { SiteNumber }
-import ./order { DepositId }
+import ./order { DepositId, Link }
 import ./square { Direction }
 import ./words { describe }
 
@@ -9,10 +10,18 @@ pub type Tone = plain | good | warning
 
 pub data Message { text: Text, tone: Tone = :plain }
 
+pub type Purpose = record | erase
+
+// A question that's waiting for its next key.
+pub type Prompt = pick(Purpose, upper: DepositId?)
+
 pub type App {
   pub readonly number: SiteNumber,
   pub readonly dig: Dig,
   pub readonly message: Message,
+  pub prompt: Prompt? = none,
+  // The length of edge that she has just followed. It's dropped when she moves or digs.
+  pub readonly stretch: Stretch? = none,
 }
 
 const welcome = "A tavern lies under this garden. Try a hole with Space, or strip the soil with x."
@@ -35,9 +44,13 @@ pub fn App.name(self, deposit: DepositId) -> Text {
   "{@letter(deposit)} ({@dig.material(deposit).title})"
 }
 
-pub fn App.walk(edit self, direction: Direction) { @dig.walk(direction) }
+pub fn App.walk(edit self, direction: Direction) {
+  @stretch = none
+  @dig.walk(direction)
+}
 
 pub fn App.scrape(edit self) {
+  @stretch = none
   (before, known) = (@dig.top(@dig.position), @dig.seen.size)
   stroke = @dig.scrape()
   after = @dig.top(@dig.position)
@@ -64,6 +77,7 @@ pub fn App.scrape(edit self) {
 pub fn App.strip(edit self) {
   if @dig.level(@dig.position) == 0 { return @say_natural() }
 
+  @stretch = none
   (deposit, known) = (@dig.top(@dig.position), @dig.seen.size)
   stripped = @dig.strip()
   @say("You take {stripped.spits.with_noun("bucket", "buckets")} of {@name(deposit)} away.")
@@ -83,6 +97,7 @@ pub fn App.strip(edit self) {
 
 pub fn App.go_to_find(edit self) {
   square = @dig.nearest_find() else return @say("No find is waiting to be bagged.")
+  @stretch = none
   @dig.walk_to(square)
   @say("You kneel by the find. Bag it with b.")
 }
@@ -94,6 +109,64 @@ pub fn App.bag(edit self) {
     :coin(_, minted) => @add("So {@letter(found.deposit)} formed in {minted} or later.", :good)
     :die(_, true) => @add("It always rolls a six.", :good)
     :die(_, false) => {}
+  }
+}
+
+pub fn App.follow_edge(edit self) {
+  stretch = edge.follow(@dig, @stretch?.end()) else return @say(
+    "{@name(@dig.top(@dig.position))} fills the trench, so it has no edge to follow."
+  )
+
+  @dig.walk_to(stretch.end().square)
+  (here, across) = (@name(stretch.reading.here), @name(stretch.reading.across))
+  @say(match stretch.reading.lie {
+    :laps_over => "Along this edge, {here} thins out and peels away from {across}."
+    :runs_under => "Along this edge, {here} dips and runs on beneath {across}."
+    :unclear => "Along this edge, {here} meets {across}, and neither lies on the other here."
+  })
+
+  @stretch = stretch
+}
+
+// Takes the next letter of a record that she's making or erasing.
+pub fn App.pick(edit self, purpose: Purpose, upper: DepositId?, letter: Char) {
+  @prompt = none
+  deposit = @dig.deposit_lettered(letter)
+    else return @say("No deposit has that letter, so your records are as they were.", :warning)
+
+  match (upper, purpose) {
+    (none, _) => @prompt = :pick(purpose, deposit)
+    (some(first), :record) => @record(Link { upper: first, lower: deposit })
+    (some(first), :erase) => @erase(Link { upper: first, lower: deposit })
+  }
+}
+
+// Whether a record is true isn't said until the review.
+fn App.record(edit self, link: Link) {
+  (upper, lower) = (@letter(link.upper), @letter(link.lower))
+  was_implied = @dig.diagram.order().is_later(link.upper, link.lower)
+  @dig.diagram.record(link) catch circle {
+    if upper == lower {
+      return @say("Refused: {upper} can't lie over itself.", :warning)
+    }
+
+    chain = circle.chain.map(deposit => "{@letter(deposit)}").join(" over ")
+    return @say(
+      "Refused: {upper} over {lower} would make a circle, as you have {chain}. To erase a record, press u.",
+      :warning,
+    )
+  }
+
+  @say("Recorded: {@name(link.upper)} lies over {@name(link.lower)}.", :good)
+  if was_implied { @add("Your diagram already had that order.", :good) }
+}
+
+fn App.erase(edit self, link: Link) {
+  stated = "{@letter(link.upper)} lies over {@letter(link.lower)}"
+  if @dig.diagram.erase(link) {
+    @say("Erased the record that {stated}.")
+  } else {
+    @say("You have no record that {stated}.", :warning)
   }
 }
 

@@ -34,10 +34,14 @@ pub fn put(edit frame: Frame, square: Square, text: Str, style: Style) {
   frame.put(square.x * 2, square.y, text, style)
 }
 
-pub fn draw(edit frame: Frame, dig: Dig) {
+// The `traced` squares stand out.
+pub fn draw(edit frame: Frame, dig: Dig, traced: [Square]) {
   for square in all_squares {
     material = dig.material(dig.top(square))
-    put(edit frame, square, material.texture, style_of(material))
+    put(edit frame, square, material.texture, Style {
+      ..style_of(material),
+      reverse: traced.has(square),
+    })
   }
 
   for square in label_squares(dig) {

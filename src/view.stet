@@ -1,7 +1,7 @@
 // What the screen shows, and what each key does.
 import extra/term_ui as ui
 import extra/tui { Key, Run, Style }
-import ./app { App, Tone }
+import ./app { App, Prompt, Tone }
 import ./order { DepositId }
 import ./plan
 import ./square { Direction }
@@ -27,18 +27,56 @@ table tone_style(tone: Tone) -> Style {
 pub fn show(edit app: App) {
   ui.label("Digging the Tavern Floor · site {app.number}", style: heading)
   trench(app)
-  ui.text(app.message.text, style: tone_style(app.message.tone))
+  if app.prompt is some(prompt) {
+    ui.text(question(app, prompt), style: Style { color: :cyan, bold: true })
+  } else {
+    ui.text(app.message.text, style: tone_style(app.message.tone))
+  }
+
   ui.spacer()
   key_line([
     ("arrows", "walk"),
     ("Space", "scrape"),
     ("x", "strip"),
-    ("f", "to find"),
+    ("e", "follow edge"),
+    ("f", "go to find"),
     ("b", "bag"),
-    ("q", "quit"),
   ])
+  key_line([("r", "record"), ("u", "erase"), ("q", "quit")])
+  prompt_keys(edit app)
   trench_keys(edit app)
+  if ui.is_pressed(:char('r')) { app.prompt = :pick(:record, none) }
+  if ui.is_pressed(:char('u')) { app.prompt = :pick(:erase, none) }
   if ui.is_pressed(:char('q')) { ui.quit() }
+}
+
+fn question(app: App, prompt: Prompt) -> Text {
+  match prompt {
+    :pick(purpose, upper) => {
+      verb = if purpose is :record { "Record" } else { "Erase the record" }
+      sentence = if upper is some(first) {
+        "{app.name(first)} lies over _"
+      } else {
+        "_ lies over …"
+      }
+
+      "{verb}: {sentence}   Press a letter, or Esc."
+    }
+  }
+}
+
+// An open prompt takes every key but Ctrl-C and its kind, so that a letter can't dig.
+fn prompt_keys(edit app: App) {
+  ui.intercept_keys(event => {
+    prompt = app.prompt else return false
+    :key(key, :plain) = event else return false
+    match (prompt, key) {
+      (:pick(purpose, upper), :char(letter)) => app.pick(purpose, upper, letter)
+      else => app.prompt = none
+    }
+
+    true
+  })
 }
 
 fn trench_keys(edit app: App) {
@@ -50,14 +88,16 @@ fn trench_keys(edit app: App) {
 
   if ui.is_pressed(:char(' ')) { app.scrape() }
   if ui.is_pressed(:char('x')) { app.strip() }
+  if ui.is_pressed(:char('e')) { app.follow_edge() }
   if ui.is_pressed(:char('f')) { app.go_to_find() }
   if ui.is_pressed(:char('b')) { app.bag() }
 }
 
 fn trench(app: App) {
+  traced = if app.stretch is some(stretch) { stretch.edges.map(edge => edge.square) } else { [] }
   ui.row(height: :fixed(plan.rows + 2), gap: 1, () => {
     ui.panel("Trench", width: :fixed(plan.columns + 2), () => {
-      ui.canvas((edit frame) => plan.draw(edit frame, app.dig))
+      ui.canvas((edit frame) => plan.draw(edit frame, app.dig, traced))
     })
 
     deposit_list(app)

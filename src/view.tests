@@ -9,10 +9,11 @@ fn screen_of(edit state: App, keys: Str, size: (Int, Int) = (80, 24)) -> Text {
   session.render((edit provider) => with ui.View = edit provider { show(edit state) }).text()
 }
 
-// On the small site, she starts over the brick floor, one step east of the shilling.
+// On the small site, she starts over the brick floor, one step east of the shilling. The rows
+// are joined by spaces, so that a message can be found wherever it wraps.
 fn screen_after(keys: Str) -> Text {
   var state = App.of(1, Dig.new(small_site()))
-  screen_of(edit state, keys)
+  screen_of(edit state, keys).replace("\n", " ")
 }
 
 test "at first there's only soil" {
@@ -48,4 +49,41 @@ test "a coin is found, bagged and dates its floor" {
 test "she's told when she throws a find away" {
   expect screen_after("xh  ").contains("spoil heap")
   expect screen_after("xhxx").contains("You throw out 1 unbagged find!")
+}
+
+// From here on: A is the soil, B the clay, C the brick and D the ash.
+test "following an edge says how the deposits lie" {
+  expect screen_after("e").contains("fills the trench")
+  expect screen_after("xe").contains("C (brick floor) meets B (clay floor), and neither")
+  expect screen_after("xhhhhhhhhke")
+    .contains("B (clay floor) dips and runs on beneath D (grey ash)")
+  expect screen_after("xhhhhhhhhkkkee").contains("D (grey ash) thins out and peels away from B")
+}
+
+test "an edge that she has dug away isn't followed any further" {
+  expect screen_after("xe e").contains("E (river gravel) dips and runs on beneath")
+}
+
+test "a record takes two letters" {
+  expect screen_after("xr").contains("Record: _ lies over")
+  expect screen_after("xrd").contains("Record: D (grey ash) lies over _")
+  expect screen_after("xrdB").contains("Recorded: D (grey ash) lies over B (clay floor).")
+  expect screen_after("xradrdbrab").contains("already had that order")
+}
+
+test "a circle is refused until a record in it is erased" {
+  expect screen_after("xradrdbrba")
+    .contains("Refused: B over A would make a circle, as you have A over D over B.")
+  expect screen_after("xraa").contains("Refused: A can't lie over itself.")
+  expect screen_after("xradrdbudbrba").contains("Recorded: B (clay floor) lies over A")
+  expect screen_after("xradrdbuab").contains("You have no record that A lies over B.")
+}
+
+test "a prompt's keys don't dig, and can't name what's still buried" {
+  for keys in ["rx", "r ", "rab"] {
+    screen = screen_after(keys)
+    expect screen.contains("No deposit has that letter") and not screen.contains("brick")
+  }
+
+  expect screen_after("ra\x1b") == screen_after("")
 }
