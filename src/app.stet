@@ -35,9 +35,7 @@ pub fn App.of(number: SiteNumber, take dig: Dig) -> App {
   App { number, dig, message: Message { text: welcome } }
 }
 
-pub fn App.letter(self, deposit: DepositId) -> Char {
-  @dig.letter(deposit) else panic("she has seen it")
-}
+pub fn App.letter(self, deposit: DepositId) -> Char { @dig.seen.letter(deposit) }
 
 // As in "C (clay floor)".
 pub fn App.name(self, deposit: DepositId) -> Text {
@@ -51,7 +49,7 @@ pub fn App.walk(edit self, direction: Direction) {
 
 pub fn App.scrape(edit self) {
   @stretch = none
-  (before, known) = (@dig.top(@dig.position), @dig.seen.size)
+  (before, known) = (@dig.top(@dig.position), @dig.seen.deposits.size)
   stroke = @dig.scrape()
   after = @dig.top(@dig.position)
   match stroke {
@@ -67,7 +65,7 @@ pub fn App.scrape(edit self) {
         }
       )
 
-      if @dig.seen.size > known { @add("That's new.", :good) }
+      if @dig.seen.deposits.size > known { @add("That's new.", :good) }
       if spoiled is some(find) { @add("Onto the spoil heap goes {describe(find)}.", :warning) }
     }
   }
@@ -78,10 +76,10 @@ pub fn App.strip(edit self) {
   if @dig.level(@dig.position) == 0 { return @say_natural() }
 
   @stretch = none
-  (deposit, known) = (@dig.top(@dig.position), @dig.seen.size)
+  (deposit, known) = (@dig.top(@dig.position), @dig.seen.deposits.size)
   stripped = @dig.strip()
   @say("You take {stripped.spits.with_noun("bucket", "buckets")} of {@name(deposit)} away.")
-  uncovered = @dig.seen[known..].map(new => "{@letter(new)}")
+  uncovered = @dig.seen.deposits[known..].map(new => "{@letter(new)}")
   if not uncovered.is_empty() { @add("New: {words.listed(uncovered)}.", :good) }
   if stripped.struck > 0 {
     @add(
@@ -131,7 +129,7 @@ pub fn App.follow_edge(edit self) {
 // Takes the next letter of a record that she's making or erasing.
 pub fn App.pick(edit self, purpose: Purpose, upper: DepositId?, letter: Char) {
   @prompt = none
-  deposit = @dig.deposit_lettered(letter)
+  deposit = @dig.seen.deposit(letter)
     else return @say("No deposit has that letter, so your records are as they were.", :warning)
 
   match (upper, purpose) {

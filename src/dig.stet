@@ -1,6 +1,7 @@
 // An excavation in progress. The site itself never changes. Digging lowers each square's level
 // through it, so the review can still see everything that was taken away.
 import ./diagram { Diagram }
+import ./lettering { Lettering }
 import ./material { Material }
 import ./order { DepositId }
 import ./site { Find, Site, Spit, Year }
@@ -15,7 +16,7 @@ pub type Dig {
   pub readonly site: Frozen<Site>,
   pub readonly position: Square,
   // The deposits that have come to light, in the order that they did.
-  pub readonly seen: List<DepositId>,
+  pub readonly seen: Lettering,
   pub readonly bag: List<Found> = [],
   pub diagram: Diagram,
   levels: List<Size>,
@@ -35,8 +36,15 @@ pub data Stripped { spits: Size = 0, struck: Size = 0, spoiled: Size = 0 }
 pub fn Dig.new(take site: Site) -> Dig {
   levels = site.columns.map(column => Size(column.size - 1))
   position = Square { x: width / 2, y: height / 2 }
-  var dig = Dig { site: Frozen.of(site), position, seen: [], diagram: Diagram.new(), levels }
-  for square in all_squares { dig.seen.push_unique(dig.top(square)) }
+  var dig = Dig {
+    site: Frozen.of(site),
+    position,
+    seen: Lettering.new(),
+    diagram: Diagram.new(),
+    levels,
+  }
+
+  for square in all_squares { dig.seen.add(dig.top(square)) }
   dig
 }
 
@@ -54,13 +62,6 @@ pub fn Dig.is_bagged(self, place: Place) -> Bool { @bag.any(found => found.place
 // The find that's been uncovered in this square, and is waiting to be bagged.
 pub fn Dig.showing_find(self, square: Square) -> Find? {
   if @struck.has(@surface(square)) { @find_in_top(square) } else { none }
-}
-
-// Letters go by discovery, so that they say nothing of the real order.
-pub fn Dig.letter(self, deposit: DepositId) -> Char? { Char(u8('A' + try @seen.find(deposit))) }
-
-pub fn Dig.deposit_lettered(self, letter: Char) -> DepositId? {
-  @seen.get(Int(letter.lower_ascii()) - 'a')
 }
 
 // The earliest that a deposit can be, by her bagged coins and her own diagram.
@@ -136,7 +137,7 @@ fn Dig.scrape_at(edit self, square: Square) -> Scrape {
   }
 
   @levels[square.index()] -= 1
-  @seen.push_unique(@top(square))
+  @seen.add(@top(square))
   :removed(find)
 }
 

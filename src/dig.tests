@@ -23,10 +23,12 @@ test "scraping goes down a spit at a time, and stops at the natural ground" {
 
 test "deposits are lettered as they come to light" {
   var dig = Dig.new(small_site())
-  expect dig.letter(soil) == 'A' and dig.letter(brick) is none and dig.deposit_lettered('b') is none
+  expect dig.seen.letter(soil) == 'A'
+    and dig.seen.deposits == [soil]
+    and dig.seen.deposit('b') is none
   _ = dig.scrape()
-  expect dig.letter(brick) == 'B' and dig.deposit_lettered('b') == brick
-  expect dig.deposit_lettered('B') == brick and dig.deposit_lettered('1') is none
+  expect dig.seen.letter(brick) == 'B' and dig.seen.deposit('b') == brick
+  expect dig.seen.deposit('B') == brick and dig.seen.deposit('1') is none
 }
 
 test "a find stops the trowel once, and the next stroke loses it" {
@@ -78,5 +80,6 @@ test "she has seen just the deposits that she has dug down to" (
   reached = all_squares.flat_map(
     square => dig.site.column(square)[dig.level(square)..].map(spit => spit.deposit)
   )
-  expect Set.of(dig.seen) == Set.of(reached) and Set.of(dig.seen).size == dig.seen.size
+  expect Set.of(dig.seen.deposits) == Set.of(reached)
+    and Set.of(dig.seen.deposits).size == dig.seen.deposits.size
 }

@@ -45,7 +45,7 @@ pub fn draw(edit frame: Frame, dig: Dig, traced: [Square]) {
   }
 
   for square in label_squares(dig) {
-    letter = dig.letter(dig.top(square)) else panic("she has seen what's on top")
+    letter = dig.seen.letter(dig.top(square))
     put(edit frame, square, "{letter}", letter_style)
   }
 

@@ -1,7 +1,8 @@
 // What the supervisor has to say about a finished dig.
 import ./dig { Dig, Found, Place }
+import ./lettering { Lettering }
 import ./marking { Mark }
-import ./order { DepositId, Link }
+import ./order { Link }
 import ./site { contact_below }
 import ./square { Square, all_squares }
 
@@ -15,13 +16,13 @@ pub data Review {
   missed: List<Link>,
   lost_contacts: List<LostContact>,
   lost_finds: List<Found>,
-  // Every deposit in the order of its letter: hers first, and then those that she never saw.
-  lettering: List<DepositId>,
+  // Her letters, and then more for the deposits that she never saw.
+  lettering: Lettering,
 }
 
 pub fn Review.of(dig: Dig) -> Review {
   var lettering = dig.seen
-  for deposit in reverse 0..dig.site.deposits.size { lettering.push_unique(deposit) }
+  for deposit in reverse 0..dig.site.deposits.size { lettering.add(deposit) }
   Review {
     marks: marking.mark(dig.site, dig.diagram.records),
     lines: order.direct_links(dig.site.contacts()),

@@ -7,7 +7,8 @@ fn lost_links(dig: Dig) -> Set<Link> { Set.of(Review.of(dig).lost_contacts.map(l
 test "an untouched site has lost nothing" {
   review = Review.of(Dig.new(small_site()))
   expect review.lost_contacts.is_empty() and review.lost_finds.is_empty()
-  expect review.missed == review.lines and review.lettering == [soil, ash, brick, clay, gravel]
+  expect review.missed == review.lines
+    and review.lettering.deposits == [soil, ash, brick, clay, gravel]
 }
 
 test "a contact that's dug away is lost unless her records imply it" {

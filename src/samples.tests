@@ -71,7 +71,8 @@ pub fn act(edit dig: Dig, action: Action) {
       if action is :bag { _ = dig.bag_find() } else { _ = dig.scrape() }
     }
     :record(upper, lower) => {
-      link = over(dig.seen[upper % dig.seen.size], dig.seen[lower % dig.seen.size])
+      seen = dig.seen.deposits
+      link = over(seen[upper % seen.size], seen[lower % seen.size])
       dig.diagram.record(link) catch _ {}  // A refusal leaves the diagram as it was.
     }
   }

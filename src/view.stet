@@ -111,7 +111,7 @@ fn trench(app: App) {
 fn deposit_list(app: App) {
   ui.column(width: :fixed(33), () => {
     ui.label("  Deposit             Not before", style: faint)
-    for deposit in app.dig.seen { ui.styled_text(deposit_row(app, deposit), wraps: false) }
+    for deposit in app.dig.seen.deposits { ui.styled_text(deposit_row(app, deposit), wraps: false) }
   })
 }
 
