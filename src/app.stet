@@ -15,10 +15,13 @@ pub type Purpose = record | erase
 // A question that's waiting for its next key.
 pub type Prompt = pick(Purpose, upper: DepositId?)
 
+pub type Page = trench | notebook
+
 pub type App {
   pub readonly number: SiteNumber,
   pub readonly dig: Dig,
   pub readonly message: Message,
+  pub page: Page = :trench,
   pub prompt: Prompt? = none,
   // The length of edge that she has just followed. It's dropped when she moves or digs.
   pub readonly stretch: Stretch? = none,

@@ -23,6 +23,15 @@ pub fn style_of(material: Material) -> Style {
   Style { color: :numbered(material.ink), background: :numbered(material.color) }
 }
 
+// Lettering that can be read on the material's color.
+pub fn text_style(material: Material) -> Style {
+  Style {
+    ..style_of(material),
+    color: :numbered(if material.is_dark { 231 } else { 16 }),
+    bold: true,
+  }
+}
+
 pub fn symbol(find: Find) -> Str {
   match find {
     :coin(_, _) => "$"

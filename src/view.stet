@@ -2,13 +2,18 @@
 import extra/term_ui as ui
 import extra/tui { Key, Run, Style }
 import ./app { App, Prompt, Tone }
+import ./look { faint, heading, key_line }
+import ./notebook
 import ./order { DepositId }
 import ./plan
 import ./square { Direction }
 import ./words
 
-const heading = Style { bold: true }
-const faint = Style { dim: true }
+const min_columns = 80
+const min_rows = 22
+
+// From this width on, the diagram is always in sight.
+const wide_columns = 120
 
 table walking_keys(direction: Direction) -> [Key; 2] {
   :north => [:up, :char('k')]
@@ -25,15 +30,35 @@ table tone_style(tone: Tone) -> Style {
 
 // This runs again after every key, so it changes the state only inside a handler.
 pub fn show(edit app: App) {
-  ui.label("Digging the Tavern Floor · site {app.number}", style: heading)
-  trench(app)
-  if app.prompt is some(prompt) {
-    ui.text(question(app, prompt), style: Style { color: :cyan, bold: true })
-  } else {
-    ui.text(app.message.text, style: tone_style(app.message.tone))
-  }
+  ui.with_size((columns, rows) => {
+    if columns < min_columns or rows < min_rows { return too_small() }
 
-  ui.spacer()
+    ui.label("Digging the Tavern Floor · site {app.number}", style: heading)
+    match app.page {
+      :trench => trench_page(edit app, is_wide: columns >= wide_columns)
+      :notebook => notebook_page(edit app)
+    }
+
+    prompt_keys(edit app)
+    if ui.is_pressed(:char('q')) { ui.quit() }
+  })
+}
+
+// She mustn't dig where she can't see.
+fn too_small() {
+  ui.text("Make the window at least {min_columns} by {min_rows}, or press Ctrl-C to quit.")
+}
+
+fn trench_page(edit app: App, is_wide: Bool) {
+  ui.row(height: :fill, () => {
+    ui.column(width: :fixed(min_columns), () => {
+      trench(app)
+      message_line(app)
+    })
+
+    if is_wide { notebook.show(app, width: :fill, takes_focus: false) }
+  })
+
   key_line([
     ("arrows", "walk"),
     ("Space", "scrape"),
@@ -42,12 +67,42 @@ pub fn show(edit app: App) {
     ("f", "go to find"),
     ("b", "bag"),
   ])
-  key_line([("r", "record"), ("u", "erase"), ("q", "quit")])
-  prompt_keys(edit app)
+  key_line([("r", "record"), ("u", "erase"), ("d", "diagram"), ("q", "quit")])
   trench_keys(edit app)
+  record_keys(edit app)
+  if ui.is_pressed(:char('d')) { app.page = :notebook }
+}
+
+fn notebook_page(edit app: App) {
+  ui.row(height: :fill, gap: 1, () => {
+    width = max(notebook.width_needed(app), plan.columns + 2)
+    notebook.show(app, width: :fixed(width), takes_focus: true)
+    deposit_list(app)
+  })
+
+  message_line(app)
+  key_line([
+    ("arrows", "scroll"),
+    ("r", "record"),
+    ("u", "erase"),
+    ("d", "back to the trench"),
+    ("q", "quit"),
+  ])
+  record_keys(edit app)
+  if ui.is_pressed(:char('d')) or ui.is_pressed(:escape) { app.page = :trench }
+}
+
+fn record_keys(edit app: App) {
   if ui.is_pressed(:char('r')) { app.prompt = :pick(:record, none) }
   if ui.is_pressed(:char('u')) { app.prompt = :pick(:erase, none) }
-  if ui.is_pressed(:char('q')) { ui.quit() }
+}
+
+fn message_line(app: App) {
+  if app.prompt is some(prompt) {
+    ui.text(question(app, prompt), style: Style { color: :cyan, bold: true })
+  } else {
+    ui.text(app.message.text, style: tone_style(app.message.tone))
+  }
 }
 
 fn question(app: App, prompt: Prompt) -> Text {
@@ -109,7 +164,7 @@ fn trench(app: App) {
 }
 
 fn deposit_list(app: App) {
-  ui.column(width: :fixed(33), () => {
+  ui.column(width: :fill, () => {
     ui.label("  Deposit             Not before", style: faint)
     for deposit in app.dig.seen.deposits { ui.styled_text(deposit_row(app, deposit), wraps: false) }
   })
@@ -124,12 +179,4 @@ fn deposit_row(app: App, deposit: DepositId) -> List<Run> {
     Run { text: material.texture, style: plan.style_of(material) },
     Run { text: " {material.title.pad_end(21)}{year}", style: Style { bold: is_underfoot } },
   ]
-}
-
-fn key_line(keys: [(Str, Str)]) {
-  runs = keys.flat_map(((key, action)) => [
-    Run { text: key, style: heading },
-    Run { text: " {action}  ", style: faint },
-  ])
-  ui.styled_text(runs, wraps: false)
 }

@@ -87,3 +87,33 @@ test "a prompt's keys don't dig, and can't name what's still buried" {
 
   expect screen_after("ra\x1b") == screen_after("")
 }
+
+test "her records build the diagram, without the lines that others imply" {
+  var state = App.of(1, Dig.new(small_site()))
+  rows = screen_of(edit state, "xh brabradrdbracd").lines().map(row => row.trim_prefix("│"))
+  for i, start in ["[A]  ", " ├───┐  ", "[C] [D]  ", "     │  ", "    [B]  "] {
+    expect rows[2 + i].starts_with(start)
+  }
+
+  expect rows.any(row => row.starts_with("A lies over B, C and D"))
+  expect rows.any(row => row.starts_with("B: a shilling of James I, dated 1605"))
+}
+
+test "the notebook says what isn't placed, and no key digs from there" {
+  expect screen_after("xd").contains("Nothing is recorded yet.")
+  expect screen_after("xdrdb").contains("Not placed yet: A and C")
+  expect screen_after("dx hd") == screen_after("")
+}
+
+test "a wide screen shows the diagram beside the trench, and the arrows still walk" {
+  var state = App.of(1, Dig.new(small_site()))
+  screen = screen_of(edit state, "xrdb\x1b[D\x1b[A", (120, 30))
+  expect screen.contains("Trench") and screen.contains("[D]")
+  expect state.dig.position == samples.at(10, 6)
+}
+
+test "a small screen says so, and digs nothing" {
+  var state = App.of(1, Dig.new(small_site()))
+  expect screen_of(edit state, "x", (79, 24)).contains("at least 80 by 22")
+  expect state.dig.seen.deposits.size == 1
+}

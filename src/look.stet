@@ -1,0 +1,51 @@
+// The styles and small widgets that several pages share.
+import extra/term_ui as ui
+import extra/tui { Run, Style }
+import ./chart { Line }
+import ./dig { Dig }
+import ./lettering { Lettering }
+import ./order { Link }
+import ./plan
+
+pub const heading = Style { bold: true }
+pub const faint = Style { dim: true }
+
+pub fn key_line(keys: [(Str, Str)]) {
+  runs = keys.flat_map(((key, action)) => [
+    Run { text: key, style: heading },
+    Run { text: " {action}  ", style: faint },
+  ])
+  ui.styled_text(runs, wraps: false)
+}
+
+pub fn subheading(title: Str) {
+  ui.label("")
+  ui.label(title, style: heading)
+}
+
+pub fn diagram_rows(lettering: Lettering, links: [Link]) -> List<Text> {
+  chart.draw(order.direct_links(links).map(link => {
+    Line { upper: lettering.letter(link.upper), lower: lettering.letter(link.lower) }
+  }))
+}
+
+pub fn widest(rows: [Text]) -> Size { rows.map(row => row.char_count()).max() else 0 }
+
+// Shows the rows of a diagram, with each box in its deposit's color.
+pub fn diagram(dig: Dig, lettering: Lettering, rows: [Text]) {
+  for row in rows {
+    chars = row.char_list()
+    runs = List.filled_by(chars.size, at => {
+      boxed = match chars[at] {
+        '[' => chars[at + 1]
+        ']' => chars[at - 1]
+        else => chars[at]
+      }
+
+      style = lettering.deposit(boxed).map(deposit => plan.text_style(dig.material(deposit)))
+      Run { text: "{chars[at]}", style: style else Style {} }
+    })
+
+    ui.styled_text(runs, wraps: false)
+  }
+}

@@ -1,0 +1,59 @@
+// The student's notebook: the diagram that her records build, the records, and her finds.
+import extra/term_ui as ui
+import ./app { App }
+import ./look { faint }
+import ./words
+
+// Room for a panel's borders and its scrollbar.
+const margins = 3
+
+pub fn width_needed(app: App) -> Size {
+  look.widest(look.diagram_rows(app.dig.seen, app.dig.diagram.records)) + margins
+}
+
+// Without the focus, only Page Up and Page Down scroll it, and the arrows are free for walking.
+pub fn show(app: App, width: ui.Length, takes_focus: Bool) {
+  ui.panel("Sequence diagram, latest at the top", width: width, height: :fill, () => {
+    ui.scroll("notebook", takes_focus: takes_focus, () => {
+      look.diagram(app.dig, app.dig.seen, look.diagram_rows(app.dig.seen, app.dig.diagram.records))
+      records(app)
+      finds(app)
+    })
+  })
+}
+
+fn records(app: App) {
+  links = app.dig.diagram.records
+  if links.is_empty() {
+    return ui.text("Nothing is recorded yet. Press r, and two letters.", style: faint)
+  }
+
+  unplaced = app.dig.seen.deposits.filter(deposit => {
+    not links.any(link => link.upper == deposit or link.lower == deposit)
+  })
+
+  look.subheading("Records")
+  for upper in app.dig.seen.deposits {
+    beneath = links.filter(link => link.upper == upper).map(link => "{app.letter(link.lower)}")
+    if not beneath.is_empty() {
+      ui.text("{app.letter(upper)} lies over {words.listed(beneath.sorted())}")
+    }
+  }
+
+  if not unplaced.is_empty() {
+    ui.text(
+      "Not placed yet: {words.listed(unplaced.map(deposit => "{app.letter(deposit)}"))}",
+      style: faint,
+    )
+  }
+}
+
+fn finds(app: App) {
+  if app.dig.bag.is_empty() { return }
+  look.subheading("Finds")
+  for line in app.dig.bag
+      .map(found => "{app.letter(found.deposit)}: {words.describe(found.find)}")
+      .sorted() {
+    ui.text(line)
+  }
+}
