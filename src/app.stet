@@ -3,6 +3,7 @@ import ./dig { Dig }
 import ./edge { Stretch }
 import ./history { SiteNumber }
 import ./order { DepositId, Link }
+import ./review { Review }
 import ./square { Direction }
 import ./words { describe }
 
@@ -13,7 +14,10 @@ pub data Message { text: Text, tone: Tone = :plain }
 pub type Purpose = record | erase
 
 // A question that's waiting for its next key.
-pub type Prompt = pick(Purpose, upper: DepositId?)
+pub type Prompt = pick(Purpose, upper: DepositId?) | finish | quit
+
+// Where she is in the review.
+pub data Bookmark { tab: Size = 0 }
 
 pub type Page = trench | notebook
 
@@ -25,6 +29,9 @@ pub type App {
   pub prompt: Prompt? = none,
   // The length of edge that she has just followed. It's dropped when she moves or digs.
   pub readonly stretch: Stretch? = none,
+  // Once there's a review the dig is over, since she has seen the answers.
+  pub readonly review: Review? = none,
+  pub bookmark: Bookmark = Bookmark {},
 }
 
 const welcome = "A tavern lies under this garden. Try a hole with Space, or strip the soil with x."
@@ -169,6 +176,11 @@ fn App.erase(edit self, link: Link) {
   } else {
     @say("You have no record that {stated}.", :warning)
   }
+}
+
+pub fn App.finish(edit self) {
+  @prompt = none
+  @review = Review.of(@dig)
 }
 
 fn App.say_natural(edit self) {

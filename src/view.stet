@@ -1,11 +1,12 @@
 // What the screen shows, and what each key does.
 import extra/term_ui as ui
 import extra/tui { Key, Run, Style }
-import ./app { App, Prompt, Tone }
+import ./app { App, Prompt, Tone, random_site }
 import ./look { faint, heading, key_line }
 import ./notebook
 import ./order { DepositId }
 import ./plan
+import ./review_view
 import ./square { Direction }
 import ./words
 
@@ -34,13 +35,16 @@ pub fn show(edit app: App) {
     if columns < min_columns or rows < min_rows { return too_small() }
 
     ui.label("Digging the Tavern Floor · site {app.number}", style: heading)
+    if app.review is not none { return review_page(edit app) }
+
     match app.page {
       :trench => trench_page(edit app, is_wide: columns >= wide_columns)
       :notebook => notebook_page(edit app)
     }
 
     prompt_keys(edit app)
-    if ui.is_pressed(:char('q')) { ui.quit() }
+    if ui.is_pressed(:char('v')) { app.prompt = :finish }
+    if ui.is_pressed(:char('q')) { app.prompt = :quit }
   })
 }
 
@@ -67,7 +71,7 @@ fn trench_page(edit app: App, is_wide: Bool) {
     ("f", "go to find"),
     ("b", "bag"),
   ])
-  key_line([("r", "record"), ("u", "erase"), ("d", "diagram"), ("q", "quit")])
+  key_line([("r", "record"), ("u", "erase"), ("d", "diagram"), ("v", "review"), ("q", "quit")])
   trench_keys(edit app)
   record_keys(edit app)
   if ui.is_pressed(:char('d')) { app.page = :notebook }
@@ -85,11 +89,19 @@ fn notebook_page(edit app: App) {
     ("arrows", "scroll"),
     ("r", "record"),
     ("u", "erase"),
-    ("d", "back to the trench"),
+    ("d", "trench"),
+    ("v", "review"),
     ("q", "quit"),
   ])
   record_keys(edit app)
   if ui.is_pressed(:char('d')) or ui.is_pressed(:escape) { app.page = :trench }
+}
+
+fn review_page(edit app: App) {
+  if app.review is some(review) { review_view.show(app.dig, review, edit app.bookmark) }
+  key_line([("← →", "page"), ("↑ ↓", "move"), ("n", "new site"), ("q", "quit")])
+  if ui.is_pressed(:char('n')) { app = App.new(random_site()) }
+  if ui.is_pressed(:char('q')) { ui.quit() }
 }
 
 fn record_keys(edit app: App) {
@@ -117,6 +129,8 @@ fn question(app: App, prompt: Prompt) -> Text {
 
       "{verb}: {sentence}   Press a letter, or Esc."
     }
+    :finish => "End the dig and see the review? You can't dig or record after that. (y/n)"
+    :quit => "Quit? The dig isn't saved. (y/n)"
   }
 }
 
@@ -127,6 +141,8 @@ fn prompt_keys(edit app: App) {
     :key(key, :plain) = event else return false
     match (prompt, key) {
       (:pick(purpose, upper), :char(letter)) => app.pick(purpose, upper, letter)
+      (:finish, :char('y')) => app.finish()
+      (:quit, :char('y')) => ui.quit()
       else => app.prompt = none
     }
 

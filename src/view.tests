@@ -117,3 +117,25 @@ test "a small screen says so, and digs nothing" {
   expect screen_of(edit state, "x", (79, 24)).contains("at least 80 by 22")
   expect state.dig.seen.deposits.size == 1
 }
+
+test "the review takes a y, and then the dig is over" {
+  expect screen_after("v").contains("End the dig") and screen_after("vn") == screen_after("")
+  expect screen_after("vyx rab") == screen_after("vy")
+  expect screen_after("vyn").contains("A tavern lies under this garden.")
+}
+
+test "the review sorts her records, and leaves a guess unmarked" {
+  screen = screen_after("xradrbdrbcvy")
+  expect screen.contains("Your diagram has 1 of the ground's 5 links, with 1 wrong record.")
+  expect screen.contains("You dug away 2 contacts and 0 finds unrecorded.")
+  expect screen.contains("the opposite   B (clay floor) over D (grey ash)")
+  expect screen.contains("which came first   B (clay floor) over C (brick floor)")
+  expect screen.contains("Right   A (garden soil) over D (grey ash)")
+  expect screen.contains("A (garden soil) over C (brick floor), now dug away")
+  expect screen.contains("B (clay floor) over E (river gravel), still in the ground")
+}
+
+test "the review sets her diagram beside the ground's" {
+  expect screen_after("xradvy\x1b[C").contains("{"[A]".pad_end(30)}[A]")
+  expect screen_after("vy\x1b[C").contains("You recorded nothing.")
+}

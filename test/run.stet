@@ -31,6 +31,10 @@ fn main() {
   wait_for(terminal, edit screen, "site 1")
   terminal.add("x".bytes)
   wait_for(terminal, edit screen, "stone wall")
+  terminal.add("rba".bytes)
+  wait_for(terminal, edit screen, "Recorded: B")
+  terminal.add("vy".bytes)
+  wait_for(terminal, edit screen, "with 1 wrong record")
   terminal.add("q".bytes)
 
   // Read to the end, since it can't end while the terminal's buffer is full.

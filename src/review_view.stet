@@ -1,0 +1,97 @@
+// The pages of the review.
+import extra/term_ui as ui
+import extra/tui { Style }
+import ./app { Bookmark }
+import ./dig { Dig }
+import ./look { faint, heading, subheading }
+import ./marking { Verdict }
+import ./order { DepositId, Link }
+import ./review { Review }
+
+table Tab  | title: Str {
+  marks    | "Marks"
+  diagrams | "Diagrams"
+}
+
+// Room for the titles over the two diagrams.
+const min_diagram_width = 30
+
+pub fn show(dig: Dig, review: Review, edit bookmark: Bookmark) {
+  ui.tabs("review", Tab.all.map(tab => tab.title), edit bookmark.tab, takes_focus: false)
+  match Tab.all[bookmark.tab] {
+    :marks => ui.scroll("marks", () => marks(dig, review))
+    :diagrams =>
+      ui.with_size((columns, _) => ui.scroll("diagrams", () => diagrams(dig, review, columns)))
+  }
+}
+
+fn name(dig: Dig, review: Review, deposit: DepositId) -> Text {
+  "{review.lettering.letter(deposit)} ({dig.material(deposit).title})"
+}
+
+fn stated(dig: Dig, review: Review, link: Link) -> Text {
+  "{name(dig, review, link.upper)} over {name(dig, review, link.lower)}"
+}
+
+fn summary(review: Review) {
+  shown = review.lines.size - review.missed.size
+  wrong =
+    review.marks.count(mark => mark.verdict is :wrong).with_noun("wrong record", "wrong records")
+  contacts = review.lost_contacts.size.with_noun("contact", "contacts")
+  finds = review.lost_finds.size.with_noun("find", "finds")
+  subheading("Your diagram has {shown} of the ground's {review.lines.size} links, with {wrong}.")
+  ui.label("You dug away {contacts} and {finds} unrecorded.", style: heading)
+}
+
+fn marks(dig: Dig, review: Review) {
+  summary(review)
+  with_verdict(dig, review, :wrong, "Wrong: the ground shows the opposite", Style { color: :red })
+  if not review.missed.is_empty() { subheading("Missed: the ground could have shown these") }
+  for link in review.missed {
+    is_lost = review.lost_contacts.any(lost => lost.link == link)
+    fate = if is_lost { "now dug away" } else { "still in the ground" }
+    ui.label("  {stated(dig, review, link)}, {fate}", style: Style { color: :yellow })
+  }
+
+  with_verdict(
+    dig,
+    review,
+    :unknowable,
+    "Not marked: the ground can't say which came first",
+    Style {},
+  )
+  with_verdict(dig, review, :right, "Right", Style { color: :green })
+}
+
+fn with_verdict(dig: Dig, review: Review, verdict: Verdict, title: Str, style: Style) {
+  chosen = review.marks.filter(mark => mark.verdict == verdict)
+  if not chosen.is_empty() { subheading(title) }
+  for mark in chosen {
+    ui.label("  {stated(dig, review, mark.record)}", style: style)
+  }
+}
+
+// The two are side by side if they fit.
+fn diagrams(dig: Dig, review: Review, columns: Size) {
+  hers = look.diagram_rows(review.lettering, dig.diagram.records)
+  grounds = look.diagram_rows(review.lettering, review.lines)
+  left = max(look.widest(hers) + 4, min_diagram_width)
+  if left + max(look.widest(grounds), min_diagram_width) < columns {
+    ui.row(() => {
+      ui.column(width: :fixed(left), () => titled_diagram(dig, review, "Your diagram", hers))
+      ui.column(
+        width: :fill,
+        () => titled_diagram(dig, review, "What the ground could show", grounds),
+      )
+    })
+  } else {
+    titled_diagram(dig, review, "Your diagram", hers)
+    titled_diagram(dig, review, "What the ground could show", grounds)
+  }
+}
+
+fn titled_diagram(dig: Dig, review: Review, title: Str, rows: [Text]) {
+  subheading(title)
+  if rows.is_empty() { ui.label("You recorded nothing.", style: faint) }
+  look.diagram(dig, review.lettering, rows)
+}
