@@ -5,7 +5,7 @@ pub type Kind = natural | dump | wall | floor | repair | pit | ash | soil
 // No site uses a material twice, so each deposit can be told by its texture, with or without color.
 // The texture is drawn in `ink` on `color`, which are among the terminal's 256.
 pub table Material | kind: Kind | title: Str        | texture: Str | color: u8 | ink: u8 | is_dark: Bool {
-  river_gravel     | :natural   | "river gravel"    | "  "         | 180       | 137     | false
+  river_gravel     | :natural   | "river gravel"    | ". "         | 180       | 137     | false
   dumped_loam      | :dump      | "dumped loam"     | ", "         | 101       | 58      | true
   stone_footing    | :wall      | "stone wall"      | "##"         | 245       | 238     | false
   beaten_clay      | :floor     | "clay floor"      | "--"         | 179       | 130     | false

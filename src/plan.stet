@@ -10,7 +10,7 @@ pub const columns = square.width * 2
 pub const rows = square.height
 
 const letter_style = Style { color: :numbered(231), background: :numbered(16), bold: true }
-const find_style = Style { color: :numbered(16), background: :numbered(226), bold: true }
+pub const find_style = Style { color: :numbered(16), background: :numbered(226), bold: true }
 
 const student_style = Style {
   color: :numbered(51),

@@ -1,16 +1,20 @@
 // The pages of the review.
 import extra/term_ui as ui
-import extra/tui { Style }
+import extra/tui { Frame, Style }
 import ./app { Bookmark }
 import ./dig { Dig }
 import ./look { faint, heading, subheading }
 import ./marking { Verdict }
 import ./order { DepositId, Link }
+import ./plan
 import ./review { Review }
+import ./square { Square, all_squares }
+import ./words
 
 table Tab  | title: Str {
   marks    | "Marks"
   diagrams | "Diagrams"
+  lost     | "Dug away"
 }
 
 // Room for the titles over the two diagrams.
@@ -22,6 +26,7 @@ pub fn show(dig: Dig, review: Review, edit bookmark: Bookmark) {
     :marks => ui.scroll("marks", () => marks(dig, review))
     :diagrams =>
       ui.with_size((columns, _) => ui.scroll("diagrams", () => diagrams(dig, review, columns)))
+    :lost => lost_evidence(dig, review, edit bookmark.loss)
   }
 }
 
@@ -94,4 +99,54 @@ fn titled_diagram(dig: Dig, review: Review, title: Str, rows: [Text]) {
   subheading(title)
   if rows.is_empty() { ui.label("You recorded nothing.", style: faint) }
   look.diagram(dig, review.lettering, rows)
+}
+
+// A piece of lost evidence, as the list and the plan show it.
+data Loss { title: Text, story: Text, squares: List<Square>, symbol: Text, style: Style }
+
+fn losses(dig: Dig, review: Review) -> List<Loss> {
+  contacts = review.lost_contacts.map(lost => {
+    (upper, lower) = (lost.link.upper, lost.link.lower)
+    Loss {
+      title: "{review.lettering.letter(upper)} over {name(dig, review, lower)}",
+      story: "{name(dig, review, upper)} lay directly on {name(dig, review, lower)} here. You dug all of that away, and your diagram doesn't have it.",
+      squares: lost.squares,
+      symbol: dig.material(lower).texture,
+      style: plan.style_of(dig.material(lower)),
+    }
+  })
+
+  finds = review.lost_finds.map(lost => Loss {
+    title: "{if lost.find is :coin(_, _) { "Coin" } else { "Die" }} in {name(dig, review, lost.deposit)}",
+    story: "{name(dig, review, lost.deposit)} held {words.describe(lost.find)}. It went onto the spoil heap unbagged.",
+    squares: [lost.place.square],
+    symbol: " {plan.symbol(lost.find)}",
+    style: plan.find_style,
+  })
+
+  contacts + finds
+}
+
+fn lost_evidence(dig: Dig, review: Review, edit selected: Size) {
+  all = losses(dig, review)
+  if all.is_empty() {
+    subheading("You dug nothing away unrecorded.")
+    return ui.spacer()
+  }
+
+  ui.row(height: :fixed(plan.rows + 2), gap: 1, () => {
+    ui.panel("Where it was", width: :fixed(plan.columns + 2), () => {
+      ui.canvas((edit frame) => draw_loss(edit frame, all[selected]))
+    })
+
+    selected = ui.list("losses", all.size, selected, i => ui.label(all[i].title))
+  })
+
+  ui.text(all[selected].story)
+  ui.spacer()
+}
+
+fn draw_loss(edit frame: Frame, loss: Loss) {
+  for square in all_squares { plan.put(edit frame, square, "· ", faint) }
+  for square in loss.squares { plan.put(edit frame, square, loss.symbol, loss.style) }
 }

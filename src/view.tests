@@ -139,3 +139,19 @@ test "the review sets her diagram beside the ground's" {
   expect screen_after("xradvy\x1b[C").contains("{"[A]".pad_end(30)}[A]")
   expect screen_after("vy\x1b[C").contains("You recorded nothing.")
 }
+
+const to_dug_away = "vy\x1b[C\x1b[C"
+const down = "\x1b[B"
+
+test "the review maps each contact and find that she dug away unrecorded" {
+  expect screen_after(to_dug_away).contains("You dug nothing away unrecorded.")
+
+  keys = "xrabrach  {to_dug_away}"
+  contact = screen_after(keys)
+  expect contact.contains("A (garden soil) lay directly on D (grey ash) here.")
+  expect contact.count("│· · ::::::· ") == 3
+
+  find = screen_after("{keys}{down}{down}")
+  expect find.contains("B (clay floor) held a shilling of James I, dated 1605.")
+  expect find.contains("│{"· ".repeat(10)} $· ")
+}
