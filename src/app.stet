@@ -17,7 +17,7 @@ pub type Purpose = record | erase
 pub type Prompt = pick(Purpose, upper: DepositId?) | finish | quit
 
 // Where she is in the review.
-pub data Bookmark { tab: Size = 0, loss: Size = 0 }
+pub data Bookmark { tab: Size = 0, loss: Size = 0, section_row: Size = square.height / 2 }
 
 pub type Page = trench | notebook
 

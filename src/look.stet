@@ -4,6 +4,7 @@ import extra/tui { Run, Style }
 import ./chart { Line }
 import ./dig { Dig }
 import ./lettering { Lettering }
+import ./material { Material }
 import ./order { Link }
 import ./plan
 
@@ -21,6 +22,15 @@ pub fn key_line(keys: [(Str, Str)]) {
 pub fn subheading(title: Str) {
   ui.label("")
   ui.label(title, style: heading)
+}
+
+// A deposit's letter, a sample of its texture and its name, padded so that a column can follow.
+pub fn legend_entry(letter: Char, material: Material) -> List<Run> {
+  [
+    Run { text: "{letter} ", style: heading },
+    Run { text: material.texture, style: plan.style_of(material) },
+    Run { text: " {material.title.pad_end(17)}" },
+  ]
 }
 
 pub fn diagram_rows(lettering: Lettering, links: [Link]) -> List<Text> {

@@ -9,7 +9,7 @@ import ./square { Direction, Square, all_squares }
 pub const columns = square.width * 2
 pub const rows = square.height
 
-const letter_style = Style { color: :numbered(231), background: :numbered(16), bold: true }
+pub const letter_style = Style { color: :numbered(231), background: :numbered(16), bold: true }
 pub const find_style = Style { color: :numbered(16), background: :numbered(226), bold: true }
 
 const student_style = Style {

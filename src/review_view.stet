@@ -9,12 +9,15 @@ import ./order { DepositId, Link }
 import ./plan
 import ./review { Review }
 import ./square { Square, all_squares }
+import ./story
 import ./words
 
 table Tab  | title: Str {
   marks    | "Marks"
   diagrams | "Diagrams"
   lost     | "Dug away"
+  history  | "Real history"
+  section  | "Section"
 }
 
 // Room for the titles over the two diagrams.
@@ -27,6 +30,8 @@ pub fn show(dig: Dig, review: Review, edit bookmark: Bookmark) {
     :diagrams =>
       ui.with_size((columns, _) => ui.scroll("diagrams", () => diagrams(dig, review, columns)))
     :lost => lost_evidence(dig, review, edit bookmark.loss)
+    :history => ui.scroll("history", () => story.history(dig.site, review.lettering))
+    :section => section(dig, review, edit bookmark.section_row)
   }
 }
 
@@ -149,4 +154,21 @@ fn lost_evidence(dig: Dig, review: Review, edit selected: Size) {
 fn draw_loss(edit frame: Frame, loss: Loss) {
   for square in all_squares { plan.put(edit frame, square, "· ", faint) }
   for square in loss.squares { plan.put(edit frame, square, loss.symbol, loss.style) }
+}
+
+fn section(dig: Dig, review: Review, edit row: Size) {
+  ui.row(height: :fixed(plan.rows + 4), gap: 1, () => {
+    story.section(dig.site, review.lettering, row)
+    ui.column(width: :fill, () => {
+      ui.label("")
+      for deposit in review.lettering.deposits {
+        ui.styled_text(look.legend_entry(review.lettering.letter(deposit), dig.material(deposit)))
+      }
+    })
+  })
+
+  ui.label("West is on the left. Up and Down move the slice north and south.", style: faint)
+  ui.spacer()
+  if ui.is_pressed(:up) and row > 0 { row -= 1 }
+  if ui.is_pressed(:down) and row + 1 < square.height { row += 1 }
 }

@@ -187,12 +187,8 @@ fn deposit_list(app: App) {
 }
 
 fn deposit_row(app: App, deposit: DepositId) -> List<Run> {
-  material = app.dig.material(deposit)
-  is_underfoot = deposit == app.dig.top(app.dig.position)
+  marker = if deposit == app.dig.top(app.dig.position) { "@ " } else { "  " }
   year = app.dig.earliest_year(deposit).map(earliest => "{earliest}") else ""
-  [
-    Run { text: "{if is_underfoot { "@" } else { " " }} {app.letter(deposit)} ", style: heading },
-    Run { text: material.texture, style: plan.style_of(material) },
-    Run { text: " {material.title.pad_end(21)}{year}", style: Style { bold: is_underfoot } },
-  ]
+  entry = look.legend_entry(app.letter(deposit), app.dig.material(deposit))
+  [Run { text: marker, style: heading }] + entry + [Run { text: "    {year}" }]
 }

@@ -155,3 +155,19 @@ test "the review maps each contact and find that she dug away unrecorded" {
   expect find.contains("B (clay floor) held a shilling of James I, dated 1605.")
   expect find.contains("│{"· ".repeat(10)} $· ")
 }
+
+test "the review tells the real history, with its coins" {
+  screen = screen_after("x{to_dug_away}\x1b[C")
+  expect screen.contains(
+    "1620  C ┴┬ brick floor      A good year pays for a floor of brick. 1610  B --"
+  )
+  expect screen.contains("A coin of 1605")
+}
+
+test "the section shows the layers as they were, a row at a time" {
+  keys = "x{to_dug_away}\x1b[C\x1b[C"
+  expect screen_after(keys).contains("│B--------------------$C┬┴┬")
+  expect screen_after(keys + "\x1b[A".repeat(4)).contains("│A.'.D::⚄::'.")
+  expect screen_after(keys + "\x1b[A".repeat(20)).contains("Row 1 of 14")
+  expect screen_after(keys + down.repeat(20)).contains("Row 14 of 14")
+}
