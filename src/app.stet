@@ -1,6 +1,6 @@
 // A student's session: what each command does to the dig, and what she's told about it.
 import ./dig { Dig }
-import ./edge { Stretch }
+import ./edge { Reading, Stretch }
 import ./history { SiteNumber }
 import ./order { DepositId, Link }
 import ./review { Review }
@@ -126,14 +126,20 @@ pub fn App.follow_edge(edit self) {
   )
 
   @dig.walk_to(stretch.end().square)
-  (here, across) = (@name(stretch.reading.here), @name(stretch.reading.across))
-  @say(match stretch.reading.lie {
-    :laps_over => "Along this edge, {here} thins out and peels away from {across}."
-    :runs_under => "Along this edge, {here} dips and runs on beneath {across}."
-    :unclear => "Along this edge, {here} meets {across}, and neither lies on the other here."
-  })
-
+  @say("Along this edge, {@describe_edge(stretch.reading)}.")
   @stretch = stretch
+}
+
+fn App.describe_edge(self, reading: Reading) -> Text {
+  (here, across) = (@name(reading.here), @name(reading.across))
+  match reading.lie {
+    :laps_over if @dig.material(reading.here).kind is :pit =>
+      "{here} fills a hole that was cut into {across}"
+    :laps_over => "{here} thins out and peels away from {across}"
+    :runs_under if @dig.material(reading.across).kind is :pit => "{here} is cut into by {across}"
+    :runs_under => "{here} dips and runs on beneath {across}"
+    :unclear => "{here} meets {across}, and neither lies on the other here"
+  }
 }
 
 // Takes the next letter of a record that she's making or erasing.

@@ -52,11 +52,16 @@ fn Builder.build(edit self) {
 }
 
 fn Builder.run_the_tavern(edit self) {
-  var events: List<Event> = [:refloor, :repair, :repair, :pit, :pit, :ash, :ash]
+  var events: List<Event> = [:repair, :repair, :pit, :pit, :ash, :ash]
   events.append(@rng.sample([Event.refloor, :repair, :pit, :ash], Size(@rng.between(0, 2))))
   @rng.shuffle(edit events)
-  for event in events {
-    room: Room = if @rng.chance(0.5) { :taproom } else { :kitchen }
+  var schedule = events.map(event => (event, Room.all[@rng.below(Room.all.size)]))
+
+  // The busier room gets a new floor late on, so that there's plenty to find beneath it.
+  in_taproom = schedule.count(((_, room)) => room is :taproom)
+  busier: Room = if 2 * in_taproom > schedule.size { :taproom } else { :kitchen }
+  schedule.insert(@rng.between(schedule.size - 2, schedule.size - 1), (:refloor, busier))
+  for (event, room) in schedule {
     match event {
       :refloor => @refloor(room)
       :repair => @repair(room)

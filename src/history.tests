@@ -38,3 +38,12 @@ test "a site has coins, dice, and orders that the ground can't reveal" {
   revealed = Order.of(site.contacts())
   expect not revealed.is_later(4, 3) and not revealed.is_later(3, 4)
 }
+
+test "some deposits are hidden beneath the floors when the soil comes off" {
+  site = invent(u32(each(1..=8)))
+  soil = site.deposits.size - 1
+  showing = Set.of(
+    site.columns.filter_map(column => column.last_where(spit => spit.deposit != soil)?.deposit)
+  )
+  expect showing.size < soil
+}

@@ -1,6 +1,7 @@
 // A Session runs the view with no terminal.
 import ./dig { Dig }
 import ./samples { small_site }
+import ./site { Deposit }
 
 // Returns the text on the screen after these keys are typed.
 fn screen_of(edit state: App, keys: Str, size: (Int, Int) = (80, 24)) -> Text {
@@ -170,4 +171,17 @@ test "the section shows the layers as they were, a row at a time" {
   expect screen_after(keys + "\x1b[A".repeat(4)).contains("│A.'.D::⚄::'.")
   expect screen_after(keys + "\x1b[A".repeat(20)).contains("Row 1 of 14")
   expect screen_after(keys + down.repeat(20)).contains("Row 14 of 14")
+}
+
+test "a pit's edge is a cut" {
+  var site = small_site()
+  site.begin(Deposit { material: :green_cess, laid: 1650 })
+
+  site.heap(samples.at(11, 6))
+  var state = App.of(1, Dig.new(site))
+  _ = screen_of(edit state, "ke")
+  expect state.message.text
+    == "Along this edge, B (cess pit) fills a hole that was cut into A (garden soil)."
+  _ = screen_of(edit state, "ke")
+  expect state.message.text == "Along this edge, A (garden soil) is cut into by B (cess pit)."
 }
