@@ -19,7 +19,7 @@ pub type Prompt = pick(Purpose, upper: DepositId?) | finish | quit
 // Where she is in the review.
 pub data Bookmark { tab: Size = 0, loss: Size = 0, section_row: Size = square.height / 2 }
 
-pub type Page = trench | notebook
+pub type Page = trench | notebook | help
 
 pub type App {
   pub readonly number: SiteNumber,
@@ -34,7 +34,7 @@ pub type App {
   pub bookmark: Bookmark = Bookmark {},
 }
 
-const welcome = "A tavern lies under this garden. Try a hole with Space, or strip the soil with x."
+const welcome = "A tavern lies under this garden. Press ? to learn the job, or x to strip the soil."
 
 // A number that's short enough to pass on to a classmate.
 pub fn random_site() -> SiteNumber { SiteNumber(1 + Random.below(99_999)) }

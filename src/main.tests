@@ -36,3 +36,15 @@ test "it says so if there's no terminal" {
   Terminal.attached = false
   expect main() == 1 and Log.lines.any(line => line.contains("can't use the terminal"))
 }
+
+test "a site's number is read from the command line" {
+  run_as_written()
+  Env.arguments = ["4294967295"]
+  Stdin.after(1s, "qy")
+  expect main() == 0 and Stdout.out.contains("4294967295")
+}
+
+test "a site's number has to be in range" {
+  Env.arguments = [each("-1", "4294967296", "ale")]
+  expect main() == 2
+}

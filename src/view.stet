@@ -2,6 +2,7 @@
 import extra/term_ui as ui
 import extra/tui { Key, Run, Style }
 import ./app { App, Prompt, Tone, random_site }
+import ./help
 import ./look { faint, heading, key_line }
 import ./notebook
 import ./order { DepositId }
@@ -40,9 +41,11 @@ pub fn show(edit app: App) {
     match app.page {
       :trench => trench_page(edit app, is_wide: columns >= wide_columns)
       :notebook => notebook_page(edit app)
+      :help => return help_page(edit app)
     }
 
     prompt_keys(edit app)
+    if ui.is_pressed(:char('?')) { app.page = :help }
     if ui.is_pressed(:char('v')) { app.prompt = :finish }
     if ui.is_pressed(:char('q')) { app.prompt = :quit }
   })
@@ -71,7 +74,14 @@ fn trench_page(edit app: App, is_wide: Bool) {
     ("f", "go to find"),
     ("b", "bag"),
   ])
-  key_line([("r", "record"), ("u", "erase"), ("d", "diagram"), ("v", "review"), ("q", "quit")])
+  key_line([
+    ("r", "record"),
+    ("u", "erase"),
+    ("d", "diagram"),
+    ("v", "review"),
+    ("?", "help"),
+    ("q", "quit"),
+  ])
   trench_keys(edit app)
   record_keys(edit app)
   if ui.is_pressed(:char('d')) { app.page = :notebook }
@@ -95,6 +105,13 @@ fn notebook_page(edit app: App) {
   ])
   record_keys(edit app)
   if ui.is_pressed(:char('d')) or ui.is_pressed(:escape) { app.page = :trench }
+}
+
+fn help_page(edit app: App) {
+  help.show()
+  key_line([("Esc", "back to the trench")])
+  closing_keys: [Key; 4] = [:escape, :enter, :char('?'), :char('q')]
+  if closing_keys.any(key => ui.is_pressed(key)) { app.page = :trench }
 }
 
 fn review_page(edit app: App) {

@@ -1,7 +1,10 @@
 // A Session runs the view with no terminal.
 import ./dig { Dig }
+import ./history { SiteNumber }
+import ./material { Material }
 import ./samples { small_site }
-import ./site { Deposit }
+import ./site { Deposit, Site }
+import ./square { all_squares }
 
 // Returns the text on the screen after these keys are typed.
 fn screen_of(edit state: App, keys: Str, size: (Int, Int) = (80, 24)) -> Text {
@@ -184,4 +187,62 @@ test "a pit's edge is a cut" {
     == "Along this edge, B (cess pit) fills a hole that was cut into A (garden soil)."
   _ = screen_of(edit state, "ke")
   expect state.message.text == "Along this edge, A (garden soil) is cut into by B (cess pit)."
+}
+
+test "the help fits on the screen, and digs nothing" {
+  var state = App.new(1)
+  expect screen_of(edit state, "?", (80, 22)).contains("you won't be marked on it.")
+  expect screen_after("?x \x1b") == screen_after("")
+}
+
+// The small site's surface over a different past: the brick is older than the clay, the years are
+// later, there's a pit beneath the floors and the finds are elsewhere.
+fn lookalike_site() -> Site {
+  var site = Site.new(Deposit { material: :river_gravel, laid: 1700 })
+  site.begin(Deposit { material: :green_cess, laid: 1705 })
+  site.heap(samples.at(15, 3), :coin(:crown, 1701))
+  var year = 1705
+  for material in [Material.red_brick, :beaten_clay, :wood_ash, :garden_soil] {
+    year += 10
+    site.begin(Deposit { material, laid: year })
+    model = small_site()
+    for square in all_squares {
+      if model.column(square).any(spit => model.deposits[spit.deposit].material == material) {
+        site.heap(square)
+      }
+    }
+  }
+
+  site
+}
+
+const desk_keys = [
+  "h", "j", "k", "l", "e", "f", "b", "d", "rab", "rac", "rbc", "rcb", "rdb", "rbd", "rae", "ubc",
+]
+
+test "nothing that's still buried shows on the screen" (choices: List<u8>) {
+  keys = "x" + choices.first_items(30).map(choice => desk_keys[choice % desk_keys.size]).join("")
+  var one = App.of(1, Dig.new(small_site())), other = App.of(1, Dig.new(lookalike_site()))
+  expect screen_of(edit one, keys, (120, 30)) == screen_of(edit other, keys, (120, 30))
+}
+
+const digging_keys = [
+  "x", "x", " ", "fb", "e", "hhh", "jj", "kk", "lll", "rab", "rcd", "rdc", "reb", "uab", "d", "?\r",
+]
+
+test "any dig can be played to the end of its review" (number: SiteNumber, choices: List<u8>) {
+  set_time_limit(120s)
+  var state = App.new(number)
+  keys = choices.first_items(20).map(choice => digging_keys[choice % digging_keys.size]).join("")
+  _ = screen_of(edit state, keys + "\x1b", (80, 22))
+  expect screen_of(edit state, "vy", (80, 22)).contains("Your diagram has")
+  for _ in 0..4 {
+    expect screen_of(edit state, "\x1b[C{down}", (80, 22)).contains("new site")
+  }
+}
+
+test "every site fits the list of deposits and the section" (number: SiteNumber) {
+  site = history.invent(number)
+  expect site.deposits.size <= plan.rows + 1
+  expect site.columns.all(column => column.size <= plan.rows + 2)
 }

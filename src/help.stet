@@ -1,0 +1,38 @@
+// The page that explains the job and the keys.
+import extra/term_ui as ui
+import extra/tui { Run }
+import ./look { heading }
+
+const job =
+  "Work out which deposit lies over which, and record it before you dig the evidence away. "
+    + "Follow edges to find the latest deposit, record what it lies on, bag its finds and take it off. "
+    + "Then do the next. The letters only say what you found first."
+
+const keys: List<(Text, Text)> = [
+  ("arrows, hjkl", "Walk. You are the @."),
+  ("Space", "Scrape this square, and see what comes up beneath."),
+  ("x", "Strip all that shows of this deposit, too fast to see under it."),
+  ("e", "Follow this deposit's edge. Press it again to go further."),
+  ("f, b", "Go to the nearest coin ($) or die (⚄), and bag it."),
+  ("r", "Record that one deposit lies over another: r, c, d is C over D."),
+  ("u", "Erase a record, in the same way."),
+  ("d", "See your sequence diagram, your records and your finds."),
+  ("v", "End the dig, and compare your diagram with the real history."),
+]
+
+const advice = "Your trowel stops at a find, but the next stroke throws it out. A deposit can't be "
+  + "older than a coin in it, but may be much younger. If the ground can't show an order, "
+  + "you won't be marked on it."
+
+pub fn show() {
+  ui.scroll("help", () => ui.column(gap: 1, padding: (1, 1), () => {
+    ui.text(job)
+    ui.column(() => {
+      for (key, action) in keys {
+        ui.styled_text([Run { text: key.pad_end(14), style: heading }, Run { text: action }])
+      }
+    })
+
+    ui.text(advice)
+  }))
+}
