@@ -1,6 +1,5 @@
 // Compares the student's records with the order that the ground reveals. The real history is never
 // consulted, since much of it left no trace.
-import arrays
 import ./order { Dating, Link, Order, leads_down }
 import ./site { Site }
 
@@ -78,6 +77,6 @@ proof fn contacts_reveal_their_order(site: Site) {
   }
 
   // The real history is one of those that the ground allows.
-  real = Dating { times: arrays.filled_by(deposit => deposit) }
+  real = Dating { times: List.filled_by(order.max_deposits, deposit => deposit) }
   prove site.allows(real)
 }

@@ -1,5 +1,4 @@
 // What follows from a list of statements that one deposit lies over another.
-import arrays
 
 // The student names a deposit by one key, so there's at most one for each letter.
 pub const max_deposits = 26
@@ -20,14 +19,15 @@ pub spec fn leads_down(links: [Link], upper: DepositId, lower: DepositId) -> Boo
 }
 
 // Every order that some links imply, worked out once.
-pub type Order { pub readonly lies_over: [[Bool; max_deposits]; max_deposits] }
+pub type Order { lies_over: List<List<Bool>> }
+  claim @lies_over.size == max_deposits and every row in @lies_over { row.size == max_deposits }
 
 pub fn Order.of(links: [Link]) -> Order {
   claim every upper: DepositId, lower: DepositId {
     result.is_later(upper, lower) == leads_down(links, upper, lower)
   }
 
-  var order = Order { lies_over: [[false; max_deposits]; max_deposits] }
+  var order = Order { lies_over: List.filled(max_deposits, List.filled(max_deposits, false)) }
   for done, link in links {
     invariant every upper: DepositId, lower: DepositId {
       order.is_later(upper, lower) == leads_down(links[..done], upper, lower)
@@ -53,9 +53,12 @@ fn Order.with_link(self, link: Link) -> Order {
   }
 
   Order {
-    lies_over: arrays.filled_by(upper => {
+    lies_over: List.filled_by(max_deposits, upper => {
       if not @is_at_or_over(upper, link.upper) { return @lies_over[upper] }
-      arrays.filled_by(lower => @is_later(upper, lower) or @is_at_or_over(link.lower, lower))
+      List.filled_by(
+        max_deposits,
+        lower => @is_later(upper, lower) or @is_at_or_over(link.lower, lower),
+      )
     }),
   }
 }
@@ -71,7 +74,7 @@ pub fn direct_links(links: [Link]) -> List<Link> {
 }
 
 // A time for each deposit, which stands for one way that history might have gone.
-pub data Dating { times: [Int; max_deposits] }
+pub data Dating { times: List<Int> } where times.size == max_deposits
 
 pub spec fn Dating.agrees_with(self, link: Link) -> Bool { @times[link.upper] > @times[link.lower] }
 
