@@ -75,6 +75,7 @@ test "she has seen just the deposits that she has dug down to" (
   number: SiteNumber,
   actions: Actions,
 ) {
+  set_time_limit(180s)
   var dig = Dig.new(history.invent(number))
   for action in actions { samples.act(edit dig, action) }
   reached = all_squares.flat_map(

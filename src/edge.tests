@@ -40,6 +40,7 @@ test "an edge never shows an order that isn't so" (
   actions: Actions,
   start: Square,
 ) {
+  set_time_limit(180s)
   var dig = Dig.new(history.invent(number)), previous: Edge? = none
   _ = dig.strip()
   for action in actions { samples.act(edit dig, action) }

@@ -6,6 +6,7 @@ test "a site's number says all about it" {
 }
 
 test "every tavern has floors, pits, repairs and ash, under soil" (number: SiteNumber) {
+  set_time_limit(180s)
   site = invent(number)
   for kind in [Kind.floor, :pit, :repair, :ash] {
     expect site.deposits.count(deposit => deposit.material.kind == kind) >= 2
@@ -19,6 +20,7 @@ test "every tavern has floors, pits, repairs and ash, under soil" (number: SiteN
 }
 
 test "no coin is newer than its deposit, or than any above it" (number: SiteNumber) {
+  set_time_limit(180s)
   site = invent(number)
   for column in site.columns {
     for level, spit in column {

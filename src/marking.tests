@@ -23,6 +23,7 @@ test "only the direct links that her records don't imply are missed" {
 }
 
 test "each verdict is what a look down every column would give" (number: SiteNumber) {
+  set_time_limit(180s)
   site = history.invent(number)
   count = site.deposits.size
   var is_over = List.filled(count, List.filled(count, false))

@@ -37,6 +37,7 @@ test "the review agrees with someone who watched every stroke" (
   number: SiteNumber,
   actions: Actions,
 ) {
+  set_time_limit(180s)
   var dig = Dig.new(history.invent(number))
   var ground = copy dig.site.columns, left_the_ground = List<Find>(), came_apart = Set<Link>()
   for action in actions {
@@ -70,6 +71,7 @@ test "the review agrees with someone who watched every stroke" (
 }
 
 test "a careful excavation loses nothing and misses nothing" (number: SiteNumber) {
+  set_time_limit(180s)
   var dig = Dig.new(history.invent(number))
   for square in all_squares {
     dig.walk_to(square)

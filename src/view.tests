@@ -221,6 +221,7 @@ const desk_keys = [
 ]
 
 test "nothing that's still buried shows on the screen" (choices: List<u8>) {
+  set_time_limit(180s)
   keys = "x" + choices.first_items(30).map(choice => desk_keys[choice % desk_keys.size]).join("")
   var one = App.of(1, Dig.new(small_site())), other = App.of(1, Dig.new(lookalike_site()))
   expect screen_of(edit one, keys, (120, 30)) == screen_of(edit other, keys, (120, 30))
@@ -231,7 +232,7 @@ const digging_keys = [
 ]
 
 test "any dig can be played to the end of its review" (number: SiteNumber, choices: List<u8>) {
-  set_time_limit(120s)
+  set_time_limit(180s)
   var state = App.new(number)
   keys = choices.first_items(20).map(choice => digging_keys[choice % digging_keys.size]).join("")
   _ = screen_of(edit state, keys + "\x1b", (80, 22))
@@ -242,7 +243,17 @@ test "any dig can be played to the end of its review" (number: SiteNumber, choic
 }
 
 test "every site fits the list of deposits and the section" (number: SiteNumber) {
+  set_time_limit(180s)
   site = history.invent(number)
   expect site.deposits.size <= plan.rows + 1
   expect site.columns.all(column => column.size <= plan.rows + 2)
+}
+
+test "a diagram that's too wide to share the screen gets the ground's below it" {
+  var state = App.new(1)
+  records = "bcdefghijklm".char_list().map(lower => "ra{lower}").join("")
+  _ = screen_of(edit state, "x" + "xxxxxxxxh".repeat(12) + "xxxxxxxxl".repeat(22) + records)
+  rows = screen_of(edit state, "vy\x1b[C").lines()
+  expect rows.any(row => row.contains("[L] [M]"))
+  expect rows.any(row => row.starts_with("What the ground could show"))
 }

@@ -1,6 +1,6 @@
 // Types into the built program, PROGRAM, on a terminal of its own, and checks what it draws.
-//
-// Keep this to starting, a key or two and quitting. Test whole screens with a ui.Session.
+// It plays the largest dig there is: all of the ground removed, and every pair of deposits
+// recorded.
 import exec
 import net
 import settings
@@ -15,6 +15,14 @@ fn wait_for(terminal: net.Conn, edit screen: tui.Pane, text: Str) {
   }
 }
 
+// Opens and closes the help after the keys, to know that they've all been handled.
+fn type_keys(terminal: net.Conn, edit screen: tui.Pane, keys: Str) {
+  terminal.add("{keys}?".bytes)
+  wait_for(terminal, edit screen, "Work out which deposit")
+  terminal.add("\r".bytes)
+  wait_for(terminal, edit screen, "Trench")
+}
+
 fn main() {
   program = settings.program("PROGRAM") else panic("PROGRAM isn't set")
   options = exec.Start {
@@ -25,16 +33,28 @@ fn main() {
     input_permit: exec.any_input(),
   }
 
-  :started(child) = exec.start("{program} 1", options) else panic("it didn't start")
+  :started(child) = exec.start("{program} 2", options) else panic("it didn't start")
   terminal = Exec.stream(child, :input) else panic("it has no terminal")
   var screen = tui.Pane.new(80, 24, 0)
-  wait_for(terminal, edit screen, "site 1")
+  wait_for(terminal, edit screen, "site 2")
   terminal.add("x".bytes)
   wait_for(terminal, edit screen, "stone wall")
-  terminal.add("rba".bytes)
-  wait_for(terminal, edit screen, "Recorded: B")
+
+  type_keys(terminal, edit screen, "k".repeat(14))
+  for _ in 0..14 {
+    type_keys(terminal, edit screen, "h".repeat(22) + "{"x".repeat(12)}l".repeat(22) + "j")
+  }
+
+  letters = "abcdefghijklmno".char_list()
+  for i, upper in letters {
+    type_keys(terminal, edit screen, letters[i + 1..].map(lower => "r{upper}{lower}").join(""))
+  }
+
+  terminal.add("roa".bytes)
+  wait_for(terminal, edit screen, "Refused: O over A would make a circle")
   terminal.add("vy".bytes)
-  wait_for(terminal, edit screen, "with 1 wrong record")
+  wait_for(terminal, edit screen, "Wrong: the ground shows the opposite")
+  if screen.frame(0).text().contains("still in the ground") { panic("some ground was left") }
   terminal.add("q".bytes)
 
   // Read to the end, since it can't end while the terminal's buffer is full.
