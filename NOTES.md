@@ -12,3 +12,18 @@
 5. The review shows all the evidence that I dug away unrecorded, and blames me for nothing else.
 6. My diagram shows the order that I recorded, and no other.
 7. Until the review, the screen gives away nothing that I haven't uncovered.
+
+## Other rules
+- A deposit keeps one letter even where it shows in separate patches. Letters go by order of discovery, and a record can only name a deposit that has come to light.
+- A pit has no context of its own for its cut. It's ordered against the layers that its fill rests on, which its stepped sides usually make all that it cuts.
+- Whatever a pit's digger turns up goes back in with the fill, so a pit can hold coins far older than itself.
+- The first stroke at a find uncovers it. The next, by scraping or stripping, throws it out unless it's been bagged.
+- Stripping names the deposits that are new, but not what the stripped one lay on.
+- The natural gravel can't be dug.
+- A record needs no evidence, and isn't judged before the review. It can be made after the evidence is gone.
+- A diagram leaves out a record that others imply, but the record is kept, and is marked.
+- "Not before" is the latest coin that she has bagged from a deposit, or from any that her own diagram puts beneath it.
+- A link is missed if it's a line of the ground's diagram and her records don't imply it, whether or not she dug that far.
+- A contact was dug away unrecorded if no square of it is left and her records don't imply its order.
+- The review ends the dig. Ending and quitting both ask for a `y`, and nothing is saved.
+- In a window that's too small, only Ctrl-C and the terminal's other control keys work.
