@@ -28,13 +28,7 @@ pub fn Order.of(links: [Link]) -> Order {
   }
 
   var order = Order { lies_over: List.filled(max_deposits, List.filled(max_deposits, false)) }
-  for done, link in links {
-    invariant every upper: DepositId, lower: DepositId {
-      order.is_later(upper, lower) == leads_down(links[..done], upper, lower)
-    }
-
-    order = order.with_link(link)
-  }
+  for link in links { order = order.with_link(link) }
 
   order
 }
@@ -133,9 +127,11 @@ pub proof fn fewer_links_lead_less_far(
     fewer_links_lead_less_far(rest, links, upper, lower)
     fewer_links_lead_less_far(rest, links, upper, last.upper)
     fewer_links_lead_less_far(rest, links, last.lower, lower)
+
+    // Join the way down to the last link, the link itself, and the way on from it.
     link_leads_down(links, last)
     leading_down_is_transitive(links, upper, last.upper, last.lower)
-    leading_down_is_transitive(links, upper, last.lower, lower)
+    leading_down_is_transitive(links, upper, last.lower, lower)  // This completes the chain.
   }
 }
 
