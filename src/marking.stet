@@ -1,6 +1,6 @@
 // Compares the student's records with the order that the ground reveals. The real history is never
 // consulted, since much of it left no trace.
-import ./order { Dating, Link, Order, leads_down }
+import ./order { Dating, DepositId, Link, Order, leads_down }
 import ./site { Site }
 
 pub type Verdict = right | wrong | unknowable
@@ -57,8 +57,41 @@ pub fn missed(site: Site, records: [Link]) -> List<Link> {
     is_revealed(site, link) and not leads_down(records, link.upper, link.lower)
   }
 
+  claim every link: Link {
+    result.has(link)
+      == (order.is_direct(site.contacts(), link)
+        and not leads_down(records, link.upper, link.lower))
+  }
+
   recorded = Order.of(records)
   order.direct_links(site.contacts()).filter(link => not recorded.is_later(link.upper, link.lower))
+}
+
+// If she's told that she missed nothing, her records have every order that the contacts give.
+pub proof fn nothing_missed_is_the_whole_order(site: Site, records: [Link], link: Link) {
+  require leads_down(site.contacts(), link.upper, link.lower)
+
+  claim if missed(site, records).is_empty() { leads_down(records, link.upper, link.lower) }
+
+  contacts_have_no_circle(site)
+  if missed(site, records).is_empty() {
+    order.implied_links_lead_less_far(
+      order.direct_links(site.contacts()),
+      records,
+      link.upper,
+      link.lower,
+    )
+  }
+}
+
+pub proof fn contacts_have_no_circle(site: Site) {
+  claim order.has_no_circle(site.contacts())
+
+  contacts_reveal_their_order(site)
+  prove every deposit: DepositId { not leads_down(site.contacts(), deposit, deposit) } by {
+    prove not is_revealed(site, Link { upper: deposit, lower: deposit })
+      or not leads_down(site.contacts(), deposit, deposit)
+  }
 }
 
 proof fn contacts_reveal_their_order(site: Site) {

@@ -1,4 +1,5 @@
 // What follows from a list of statements that one deposit lies over another.
+part proofs/order
 
 // The student names a deposit by one key, so there's at most one for each letter.
 pub const max_deposits = 26
@@ -57,14 +58,52 @@ fn Order.with_link(self, link: Link) -> Order {
   }
 }
 
+pub spec fn has_no_circle(links: [Link]) -> Bool {
+  every deposit: DepositId { not leads_down(links, deposit, deposit) }
+}
+
+pub spec fn give_the_same_order(links: [Link], others: [Link]) -> Bool {
+  every upper: DepositId, lower: DepositId {
+    leads_down(links, upper, lower) == leads_down(others, upper, lower)
+  }
+}
+
+spec fn is_between(links: [Link], ends: Link, middle: DepositId) -> Bool {
+  leads_down(links, ends.upper, middle) and leads_down(links, middle, ends.lower)
+}
+
+// Whether `link` is one of the links, and they put no deposit between its ends.
+pub spec fn is_direct(links: [Link], link: Link) -> Bool {
+  links.has(link) and every middle: DepositId { not is_between(links, link, middle) }
+}
+
 // Leaves out each link that a longer chain already implies, as a sequence diagram does.
 pub fn direct_links(links: [Link]) -> List<Link> {
   claim every link in result { links.has(link) }
+  claim every link: Link { result.has(link) == is_direct(links, link) }
+
+  // Leaving them out loses no order, and adds none.
+  claim if has_no_circle(links) { give_the_same_order(result, links) }
 
   order = Order.of(links)
-  links.filter(link => {
+  direct = links.filter(link => {
     not links.any(first => first.upper == link.upper and order.is_later(first.lower, link.lower))
   })
+
+  prove every link: Link { direct.has(link) == is_direct(links, link) } by {
+    detour_has_a_first_link(links, link)
+  }
+
+  prove every upper: DepositId, lower: DepositId {
+    if has_no_circle(links) {
+      leads_down(direct, upper, lower) == leads_down(links, upper, lower)
+    }
+  } by {
+    fewer_links_lead_less_far(direct, links, upper, lower)
+    direct_links_lead_as_far(direct, links, Link { upper, lower })
+  }
+
+  direct
 }
 
 // A time for each deposit, which stands for one way that history might have gone.
@@ -122,14 +161,30 @@ pub proof fn fewer_links_lead_less_far(
 
   claim if leads_down(fewer, upper, lower) { leads_down(links, upper, lower) }
 
-  if fewer.last() is some(last) {
-    rest = fewer[..fewer.size - 1]
-    fewer_links_lead_less_far(rest, links, upper, lower)
-    fewer_links_lead_less_far(rest, links, upper, last.upper)
-    fewer_links_lead_less_far(rest, links, last.lower, lower)
+  prove every link in fewer { leads_down(links, link.upper, link.lower) } by {
+    link_leads_down(links, link)
+  }
+
+  implied_links_lead_less_far(fewer, links, upper, lower)
+}
+
+pub proof fn implied_links_lead_less_far(
+  implied: [Link],
+  links: [Link],
+  upper: DepositId,
+  lower: DepositId,
+) {
+  require every link in implied { leads_down(links, link.upper, link.lower) }
+
+  claim if leads_down(implied, upper, lower) { leads_down(links, upper, lower) }
+
+  if implied.last() is some(last) {
+    rest = implied[..implied.size - 1]
+    implied_links_lead_less_far(rest, links, upper, lower)
+    implied_links_lead_less_far(rest, links, upper, last.upper)
+    implied_links_lead_less_far(rest, links, last.lower, lower)
 
     // Join the way down to the last link, the link itself, and the way on from it.
-    link_leads_down(links, last)
     leading_down_is_transitive(links, upper, last.upper, last.lower)
     leading_down_is_transitive(links, upper, last.lower, lower)  // This completes the chain.
   }

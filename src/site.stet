@@ -82,9 +82,19 @@ pub fn Site.cut(edit self, square: Square) -> Find? {
   spit.find
 }
 
+// Whether the spit at `level` is of the link's upper deposit, and lies directly on its lower one.
+pub spec fn is_contact(column: [Spit], level: Int, link: Link) -> Bool {
+  1 <= level < column.size
+    and link.upper != link.lower
+    and column[level].deposit == link.upper
+    and column[level - 1].deposit == link.lower
+}
+
 // The contact at the underside of the spit at `level`, unless the same deposit goes on below it.
 pub fn contact_below(column: [Spit], level: Size) -> Link? {
   require level < column.size
+
+  claim every link: Link { (result == link) == is_contact(column, level, link) }
 
   if level == 0 or column[level].deposit == column[level - 1].deposit { return none }
   Link { upper: column[level].deposit, lower: column[level - 1].deposit }
@@ -115,6 +125,12 @@ pub fn Site.contacts(self) -> List<Link> {
   claim every column in @columns {
     every level in 0..column.size {
       if contact_below(column, level) is some(link) { result.has(link) }
+    }
+  }
+
+  claim every link in result {
+    any column in @columns {
+      any level in 1..column.size { is_contact(column, level, link) }
     }
   }
 
