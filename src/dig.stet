@@ -3,9 +3,9 @@
 import ./diagram { Diagram }
 import ./lettering { Lettering }
 import ./material { Material }
-import ./order { DepositId }
+import ./order { Dating, DepositId, leads_down }
 import ./site { Find, Site, Spit, Year }
-import ./square { Direction, Square, all_squares, height, width }
+import ./square { Direction, Square, all_squares, area, height, width }
 
 // Where a spit is. Level 0 is the natural ground at the bottom of the square.
 pub data Place { square: Square, level: Size }
@@ -23,6 +23,35 @@ pub type Dig {
   // Where the trowel has touched a find.
   struck: Set<Place> = Set(),
 }
+  claim @levels.size == area and every i in 0..area { @levels[i] < @site.columns[i].size }
+
+  // A deposit has a letter if she has dug down to it, and not otherwise.
+  claim every i in 0..area {
+    every level in @levels[i]..@site.columns[i].size {
+      @seen.deposits.has(@site.columns[i][level].deposit)
+    }
+  }
+  claim every deposit in @seen.deposits {
+    any i in 0..area {
+      any level in @levels[i]..@site.columns[i].size { @site.columns[i][level].deposit == deposit }
+    }
+  }
+
+  // She has dug down to each find in her bag, its label is true, and it's there only once.
+  claim every found in @bag {
+    was_buried(@site, found) and found.place.level >= @levels[found.place.square.index()]
+  }
+  claim every later in 0..@bag.size {
+    every earlier in 0..later { @bag[earlier].place != @bag[later].place }
+  }
+
+// Whether the site had that find, in that deposit and at that place.
+pub spec fn was_buried(site: Site, found: Found) -> Bool {
+  column = site.column(found.place.square)
+  found.place.level < column.size
+    and column[found.place.level].find == found.find
+    and column[found.place.level].deposit == found.deposit
+}
 
 // What one stroke of the trowel did.
 pub type Scrape =
@@ -34,18 +63,22 @@ pub type Scrape =
 pub data Stripped { spits: Size = 0, struck: Size = 0, spoiled: Size = 0 }
 
 pub fn Dig.new(take site: Site) -> Dig {
+  claim every square: Square { result.level(square) == result.site.column(square).size - 1 }
+  claim result.bag.is_empty() and result.diagram.records.is_empty()
+
   levels = site.columns.map(column => Size(column.size - 1))
-  position = Square { x: width / 2, y: height / 2 }
-  var dig = Dig {
-    site: Frozen.of(site),
-    position,
-    seen: Lettering.new(),
-    diagram: Diagram.new(),
-    levels,
+  var seen = Lettering.new()
+  for i, column in site.columns {
+    invariant every done in 0..i { seen.deposits.has(site.columns[done][levels[done]].deposit) }
+    invariant every deposit in seen.deposits {
+      any done in 0..i { site.columns[done][levels[done]].deposit == deposit }
+    }
+
+    seen.add(column[levels[i]].deposit)
   }
 
-  for square in all_squares { dig.seen.add(dig.top(square)) }
-  dig
+  position = Square { x: width / 2, y: height / 2 }
+  Dig { site: Frozen.of(site), position, seen, diagram: Diagram.new(), levels }
 }
 
 pub fn Dig.level(self, square: Square) -> Size { @levels[square.index()] }
@@ -64,8 +97,26 @@ pub fn Dig.showing_find(self, square: Square) -> Find? {
   if @struck.has(@surface(square)) { @find_in_top(square) } else { none }
 }
 
+spec fn Dig.is_in_or_beneath(self, found: Found, deposit: DepositId) -> Bool {
+  found.deposit == deposit or leads_down(@diagram.records, deposit, found.deposit)
+}
+
 // The earliest that a deposit can be, by her bagged coins and her own diagram.
 pub fn Dig.earliest_year(self, deposit: DepositId) -> Year? {
+  // It's the date of a coin from the deposit or beneath it…
+  claim if result is some(year) {
+    any found in @bag {
+      @is_in_or_beneath(found, deposit) and found.find is :coin(_, minted) and minted == year
+    }
+  }
+
+  // …and no such coin is later.
+  claim every found in @bag {
+    if @is_in_or_beneath(found, deposit) and found.find is :coin(_, minted) {
+      result is some(year) and minted <= year
+    }
+  }
+
   recorded = @diagram.order()
   @bag
     .filter_map(found => {
@@ -77,6 +128,21 @@ pub fn Dig.earliest_year(self, deposit: DepositId) -> Year? {
       }
     })
     .max()
+}
+
+// Unless one of her records is false, she's never told that a deposit is later than it really is.
+pub proof fn true_records_give_true_dates(dig: Dig, deposit: DepositId) {
+  require deposit < dig.site.deposits.size
+  require every link in dig.diagram.records { link.upper > link.lower }
+
+  claim if dig.earliest_year(deposit) is some(year) { year <= dig.site.deposits[deposit].laid }
+
+  real = Dating { times: List.filled_by(order.max_deposits, id => id) }
+  prove every found in dig.bag {
+    if dig.is_in_or_beneath(found, deposit) { found.deposit <= deposit }
+  } by {
+    order.dating_follows(dig.diagram.records, real, deposit, found.deposit)
+  }
 }
 
 pub fn Dig.walk(edit self, direction: Direction) {
@@ -91,6 +157,10 @@ pub fn Dig.nearest_find(self) -> Square? {
 }
 
 pub fn Dig.bag_find(edit self) -> Found? {
+  claim result?.find == (old self).showing_find(@position)
+  claim @bag == if result is some(bagged) { old @bag + [bagged] } else { old @bag }
+  claim @levels == old @levels
+
   found = Found {
     find: try @showing_find(@position),
     deposit: @top(@position),
@@ -103,13 +173,31 @@ pub fn Dig.bag_find(edit self) -> Found? {
 
 pub fn Dig.scrape(edit self) -> Scrape { @scrape_at(@position) }
 
+// Whether all that's gone since `before` is of one deposit, and nothing has been put back.
+spec fn Dig.has_only_lost(self, before: Dig, deposit: DepositId) -> Bool {
+  @site == before.site
+    and @bag == before.bag
+    and @diagram == before.diagram
+    and every i in 0..area {
+      @levels[i] <= before.levels[i] and every level in @levels[i] + 1..before.levels[i] + 1 {
+        before.site.columns[i][level].deposit == deposit
+      }
+    }
+}
+
 // Scrapes away all that's showing of the deposit underfoot, stopping in any square where a find
 // turns up.
 pub fn Dig.strip(edit self) -> Stripped {
+  claim @has_only_lost(old self, (old self).top(old @position))
+
   deposit = @top(@position)
   var stripped = Stripped {}
   for square in all_squares {
+    invariant @has_only_lost(old self, deposit)
+
     while @top(square) == deposit {
+      invariant @has_only_lost(old self, deposit)
+
       match @scrape_at(square) {
         :at_bottom => break
         :struck(_) => {
@@ -129,6 +217,22 @@ pub fn Dig.strip(edit self) -> Stripped {
 
 // The first stroke at a find only uncovers it, so nothing is ever lost without a warning.
 fn Dig.scrape_at(edit self, square: Square) -> Scrape {
+  claim @site == old @site and @bag == old @bag and @diagram == old @diagram
+  claim (result is :at_bottom) == ((old self).level(square) == 0)
+  claim every i in 0..area {
+    @levels[i]
+      == (old @levels)[i] - if i == square.index() and result is :removed(_) { 1 } else { 0 }
+  }
+
+  // A find that stops the trowel comes into view, and only one that was in view is thrown out.
+  claim if result is :struck(hit) {
+    (old self).showing_find(square) is none and @showing_find(square) == hit
+  }
+
+  claim if result is :removed(spoiled) {
+    spoiled == (old self).find_in_top(square) and spoiled == (old self).showing_find(square)
+  }
+
   if @level(square) == 0 { return :at_bottom }
   find = @find_in_top(square)
   if find is some(hidden) and not @struck.has(@surface(square)) {
@@ -136,8 +240,9 @@ fn Dig.scrape_at(edit self, square: Square) -> Scrape {
     return :struck(hidden)
   }
 
+  beneath = @site.column(square)[@level(square) - 1].deposit
   @levels[square.index()] -= 1
-  @seen.add(@top(square))
+  @seen.add(beneath)
   :removed(find)
 }
 

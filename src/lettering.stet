@@ -3,6 +3,10 @@
 import ./order { DepositId }
 
 pub type Lettering { pub readonly deposits: List<DepositId> }
+  // No deposit has two letters.
+  claim every later in 0..@deposits.size {
+    every earlier in 0..later { @deposits[earlier] != @deposits[later] }
+  }
 
 pub fn Lettering.new() -> Lettering { Lettering { deposits: [] } }
 

@@ -53,7 +53,7 @@ pub fn opened() -> Dig {
   dig
 }
 
-pub type Action = scrape(Square) | strip(Square) | bag | trample | record(u8, u8)
+pub type Action = scrape(Square) | strip(Square) | bag | trample | record(u8, u8) | erase(u8)
 pub type Actions = List<Action> where it.size <= 40
 
 pub fn act(edit dig: Dig, action: Action) {
@@ -74,6 +74,10 @@ pub fn act(edit dig: Dig, action: Action) {
       seen = dig.seen.deposits
       link = over(seen[upper % seen.size], seen[lower % seen.size])
       dig.diagram.record(link) catch _ {}  // A refusal leaves the diagram as it was.
+    }
+    :erase(choice) => {
+      records = dig.diagram.records
+      if not records.is_empty() { _ = dig.diagram.erase(records[choice % records.size]) }
     }
   }
 }

@@ -50,6 +50,48 @@ test "a coin is found, bagged and dates its floor" {
   expect screen_after("f").contains("No find is waiting")
 }
 
+// The "Not before" column, after she has bagged every coin in one square and typed `keys`. The soil
+// (A) has none, the ash (B) has 1602, the clay (C) has 1603, 1615 and 1608, and the loam (D) has
+// 1605. The gravel (E) is at the bottom.
+fn dates_after(keys: Str) -> List<Text> {
+  var site = Site.new(Deposit { material: :river_gravel, laid: 1600 })
+  layers: List<(Material, List<Int>)> = [
+    (:dumped_loam, [1605]),
+    (:beaten_clay, [1608, 1615, 1603]),
+    (:wood_ash, [1602]),
+    (:garden_soil, []),
+  ]
+  for (material, years) in layers {
+    site.begin(Deposit { material, laid: site.latest_year() + 10 })
+    for year in years { site.heap(samples.at(11, 7), :coin(:crown, year)) }
+  }
+
+  for square in all_squares { site.heap(square) }
+  var state = App.of(1, Dig.new(site))
+  rows = screen_of(edit state, " {" b ".repeat(5)}{keys}").lines()
+  rows[2..7].map(row => row.trim_end().last_bytes(4).to_int().map(year => "{year}") else "-")
+}
+
+test "a deposit's date is that of the latest coin in it or recorded beneath it" {
+  expect dates_after("") == ["-", "1602", "1615", "1605", "-"]
+  expect dates_after("rabrbd") == ["1605", "1605", "1615", "1605", "-"]
+  expect dates_after("rabrbcrcd") == ["1615", "1615", "1615", "1605", "-"]
+
+  // The dates follow a false record too, or they'd tell her that it's false.
+  expect dates_after("redrdc") == ["-", "1602", "1615", "1615", "1615"]
+}
+
+test "a date falls back when the record that gave it is erased" {
+  expect dates_after("rabrbcrbdubc") == ["1605", "1605", "1615", "1605", "-"]
+  expect dates_after("rabrbcrbdubcubd") == ["1602", "1602", "1615", "1605", "-"]
+  expect dates_after("rabrbcuab") == ["-", "1615", "1615", "1605", "-"]
+  expect dates_after("rabrbcracubc") == ["1615", "1602", "1615", "1605", "-"]
+}
+
+test "a coin dates nothing unless it's bagged" {
+  expect not screen_after(each("xh ", "xh  ")).contains("clay floor           1605")
+}
+
 test "she's told when she throws a find away" {
   expect screen_after("xh  ").contains("spoil heap")
   expect screen_after("xhxx").contains("You throw out 1 unbagged find!")
