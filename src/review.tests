@@ -39,7 +39,9 @@ test "the review agrees with someone who watched every stroke" (
 ) {
   set_time_limit(180s)
   var dig = Dig.new(history.invent(number))
-  var ground = copy dig.site.columns, left_the_ground = List<Find>(), came_apart = Set<Link>()
+  var ground = copy dig.site.columns
+  var left_the_ground = List<Find>()
+  var came_apart = Map<Link, Set<Square>>()
   for action in actions {
     samples.act(edit dig, action)
     for square in all_squares {
@@ -47,7 +49,8 @@ test "the review agrees with someone who watched every stroke" (
       while column.size > dig.level(square) + 1 {
         spit = column.pop() else panic("it isn't empty")
         if spit.find is some(find) { left_the_ground.push(find) }
-        came_apart.add(over(spit.deposit, column[column.size - 1].deposit))
+        link = over(spit.deposit, column[column.size - 1].deposit)
+        came_apart.get_or_insert(link, Set()).add(square)
       }
     }
   }
@@ -60,9 +63,11 @@ test "the review agrees with someone who watched every stroke" (
 
   recorded = dig.diagram.order()
   came_apart.retain(
-    link => link.upper != link.lower and not recorded.is_later(link.upper, link.lower)
+    (link, _) => link.upper != link.lower and not recorded.is_later(link.upper, link.lower)
   )
-  expect lost_links(dig) == came_apart
+  reported = Review.of(dig).lost_contacts
+  expect Map.of(reported, lost => (lost.link, Set.of(lost.squares))) == came_apart
+  expect reported.size == came_apart.size
 
   // Each find that left the ground is in her bag or reported lost, and not both.
   kept = dig.bag.filter(found => found.place.level >= ground[found.place.square.index()].size)

@@ -30,6 +30,12 @@ pub const all_squares: List<Square> =
 
 pub fn Square.index(self) -> Size { @y * width + @x }
 
+pub proof fn every_square_is_listed() {
+  claim all_squares.size == area
+  claim every square: Square { all_squares[square.index()] == square }
+  claim every i, square in all_squares { square.index() == i }
+}
+
 pub fn Square.next(self, direction: Direction) -> Square? {
   Square.at(@x + direction.dx, @y + direction.dy)
 }
