@@ -1,7 +1,11 @@
 // A Session runs the view with no terminal.
+import graph
+import random
+import ./chart { Line }
 import ./dig { Dig }
 import ./history { SiteNumber }
 import ./material { Material }
+import ./reader { read_back }
 import ./samples { small_site }
 import ./site { Deposit, Site }
 import ./square { all_squares }
@@ -9,8 +13,12 @@ import ./square { all_squares }
 // Returns the text on the screen after these keys are typed.
 fn screen_of(edit state: App, keys: Str, size: (Int, Int) = (80, 24)) -> Text {
   var session = ui.Session.new(size)
+  frame_after(edit session, edit state, keys).text()
+}
+
+fn frame_after(edit session: ui.Session, edit state: App, keys: Str) -> tui.Frame {
   session.send_keys(keys, uses_alt: false)
-  session.render((edit provider) => with ui.View = edit provider { show(edit state) }).text()
+  session.render((edit provider) => with ui.View = edit provider { show(edit state) })
 }
 
 // On the small site, she starts over the brick floor, one step east of the shilling. The rows
@@ -298,4 +306,134 @@ test "a diagram that's too wide to share the screen gets the ground's below it" 
   rows = screen_of(edit state, "vy\x1b[C").lines()
   expect rows.any(row => row.contains("[L] [M]"))
   expect rows.any(row => row.starts_with("What the ground could show"))
+}
+
+// Site 2 has as many deposits as any site can.
+const all_letters = "ABCDEFGHIJKLMNO".char_list()
+
+// Site 2, dug down to the gravel so that every deposit has its letter.
+fn with_records(records: [Line]) -> App {
+  var dig = Dig.new(history.invent(2))
+  for square in all_squares {
+    dig.walk_to(square)
+    while dig.scrape() is not :at_bottom {}
+  }
+
+  var state = App.of(2, dig)
+  for record in records {
+    state.pick(:record, state.dig.seen.deposit(record.upper), record.lower)
+  }
+
+  expect state.dig.diagram.records.size == records.size
+  state
+}
+
+// The lines that a diagram should have: those that are the only way between their ends.
+fn without_shortcuts(lines: [Line]) -> Set<Line> {
+  Set.of(lines.filter(line => {
+    not graph
+      .reachable([line.upper], letter => {
+        lines.filter(other => other != line and other.upper == letter).map(other => other.lower)
+      })
+      .has(line.lower)
+  }))
+}
+
+const notebook_title = " Sequence diagram"
+const her_title = "Your diagram"
+const grounds_title = "What the ground could show"
+const to_diagrams = "vy\x1b[C"
+
+// Reads the diagram that's drawn under `title`. It reaches to the side of its panel or the next
+// title, and down to the first words.
+fn diagram_under(screen: Str, title: Str) -> Set<Line> {
+  rows = screen.lines()
+  top = rows.find_where(row => row.contains(title)) else panic("the screen has no {title}")
+  (before, some(after)) = rows[top].cut_text(title) else panic("it's in this row")
+  left = before.char_count()
+  (gap, neighbor) = after.replace(grounds_title, "╮").cut_text("╮")
+  right = if neighbor is none { 200 } else { left + title.size + gap.char_count() }
+  below = rows[top + 1..].map(
+    row => row.pad_end(200).char_list()[left..right].map(char => "{char}").join("")
+  )
+  end = below.find_where(row => row.bytes.any(byte => byte is 'a'..='z')) else below.size
+  Set.of(read_back(below[..end]))
+}
+
+fn expect_both_diagrams(state: App, screen: Str, records: [Line]) {
+  contacts = state.dig.site.contacts()
+    .map(link => Line { upper: state.letter(link.upper), lower: state.letter(link.lower) })
+  expect diagram_under(screen, her_title) == without_shortcuts(records)
+  expect diagram_under(screen, grounds_title) == without_shortcuts(contacts)
+}
+
+test "each diagram on the screen reads back as its order, with 15 deposits" (seed: u32) {
+  set_time_limit(180s)
+  var letters = copy all_letters, rng = random.new(seed)
+  rng.shuffle(edit letters)
+  density = 0.5 * rng.float()
+  var records = List<Line>()
+  for i in 1..letters.size {
+    surely = rng.below(i)
+    for j in 0..i {
+      if j == surely or rng.chance(density) {
+        records.push(Line { upper: letters[j], lower: letters[i] })
+      }
+    }
+  }
+
+  rng.shuffle(edit records)
+  var state = with_records(records)
+  for _ in 0..3 {
+    mistake = records.remove(0)
+    state.pick(:erase, state.dig.seen.deposit(mistake.upper), mistake.lower)
+  }
+
+  beside_trench = screen_of(edit state, "", (140, 120))
+  expect diagram_under(beside_trench, notebook_title) == without_shortcuts(records)
+  in_notebook = screen_of(edit state, "d", (80, 120))
+  expect diagram_under(in_notebook, notebook_title) == without_shortcuts(records)
+  in_review = screen_of(edit state, to_diagrams, (rng.between(80, 100), 120))
+  expect_both_diagrams(state, in_review, records)
+}
+
+// The page that `keys` open on the smallest screen, as she'd see it by pressing Down
+// to its end. The part that scrolls ends above row `bottom`.
+fn scrolled_page(edit state: App, keys: Str, bottom: Size) -> Text {
+  var session = ui.Session.new((80, 22))
+  var screen = frame_after(edit session, edit state, keys).text()
+  var page = screen.lines()[..bottom].join("\n")
+  loop {
+    next = frame_after(edit session, edit state, down).text()
+    if next == screen { return page }
+    page.add("\n{next.lines()[bottom - 1]}")
+    screen = next
+  }
+}
+
+// Each letter of each word lies over all those of the next.
+fn tiers(text: Str) -> List<Line> {
+  rows = text.words().map(word => word.char_list())
+  var lines = List<Line>()
+  for i in 1..rows.size {
+    for upper in rows[i - 1] { lines.append(rows[i].map(lower => Line { upper, lower })) }
+  }
+
+  lines
+}
+
+test "the tallest, widest and busiest diagrams can be read whole on the smallest screen" {
+  set_time_limit(180s)
+  records = tiers(
+    each(
+      "O N M L K J I H G F E D C B A",
+      "A BCDEFGHIJKLMNO",
+      "ABCDEFGHIJKLMN O",
+      "ABCDEFG HIJKLMNO",
+    )
+  )
+  var state = with_records(records)
+  expect diagram_under(scrolled_page(edit state, "d", 19), notebook_title) == Set.of(records)
+  in_review = scrolled_page(edit state, to_diagrams, 21)
+  expect_both_diagrams(state, in_review, records)
 }
