@@ -22,6 +22,7 @@
 - The natural gravel can't be dug.
 - A record needs no evidence, and isn't judged before the review. It can be made after the evidence is gone.
 - A diagram leaves out a record that others imply, but the record is kept, and is marked.
+- A diagram that's too wide for its panel beside the trench isn't drawn there. The panel says to press `d`, and still lists her records.
 - "Not before" is the latest coin that she has bagged from a deposit, or from any that her own diagram puts beneath it.
 - A link is missed if it's a line of the ground's diagram and her records don't imply it, whether or not she dug that far.
 - A contact was dug away unrecorded if no square of it is left and her records don't imply its order.

@@ -12,14 +12,24 @@ pub fn width_needed(app: App) -> Size {
 }
 
 // Without the focus, only Page Up and Page Down scroll it, and the arrows are free for walking.
-pub fn show(app: App, width: ui.Length, takes_focus: Bool) {
-  ui.panel("Sequence diagram, latest at the top", width: width, height: :fill, () => {
+pub fn show(app: App, width: Size, takes_focus: Bool) {
+  ui.panel("Sequence diagram, latest at the top", width: :fixed(width), height: :fill, () => {
     ui.scroll("notebook", takes_focus: takes_focus, () => {
-      look.diagram(app.dig, app.dig.seen, look.diagram_rows(app.dig.seen, app.dig.diagram.records))
+      diagram(app, width)
       records(app)
       finds(app)
     })
   })
+}
+
+// A diagram with its side cut off would show less order than she recorded.
+fn diagram(app: App, width: Size) {
+  rows = look.diagram_rows(app.dig.seen, app.dig.diagram.records)
+  if look.widest(rows) + margins > width {
+    return ui.text("Your diagram is too wide to fit here. Press d to see it.", style: faint)
+  }
+
+  look.diagram(app.dig, app.dig.seen, rows)
 }
 
 fn records(app: App) {

@@ -39,7 +39,7 @@ pub fn show(edit app: App) {
     if app.review is not none { return review_page(edit app) }
 
     match app.page {
-      :trench => trench_page(edit app, is_wide: columns >= wide_columns)
+      :trench => trench_page(edit app, columns)
       :notebook => notebook_page(edit app)
       :help => return help_page(edit app)
     }
@@ -56,14 +56,16 @@ fn too_small() {
   ui.text("Make the window at least {min_columns} by {min_rows}, or press Ctrl-C to quit.")
 }
 
-fn trench_page(edit app: App, is_wide: Bool) {
+fn trench_page(edit app: App, columns: Size) {
   ui.row(height: :fill, () => {
     ui.column(width: :fixed(min_columns), () => {
       trench(app)
       message_line(app)
     })
 
-    if is_wide { notebook.show(app, width: :fill, takes_focus: false) }
+    if columns >= wide_columns {
+      notebook.show(app, width: columns - min_columns, takes_focus: false)
+    }
   })
 
   key_line([
@@ -90,7 +92,7 @@ fn trench_page(edit app: App, is_wide: Bool) {
 fn notebook_page(edit app: App) {
   ui.row(height: :fill, gap: 1, () => {
     width = max(notebook.width_needed(app), plan.columns + 2)
-    notebook.show(app, width: :fixed(width), takes_focus: true)
+    notebook.show(app, width, takes_focus: true)
     deposit_list(app)
   })
 

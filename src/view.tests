@@ -437,3 +437,13 @@ test "the tallest, widest and busiest diagrams can be read whole on the smallest
   in_review = scrolled_page(edit state, to_diagrams, 21)
   expect_both_diagrams(state, in_review, records)
 }
+
+test "beside the trench, her diagram is shown whole or not at all" {
+  records = tiers("A BCDEFGHIJK")
+  var state = with_records(records)
+  screen = screen_of(edit state, "", (122, 22))
+  expect diagram_under(screen, notebook_title) == Set.of(records)
+  narrower = screen_of(edit state, "", (121, 22))
+  expect narrower.contains("Press d") and not narrower.contains("[A]")
+  expect narrower.contains("A lies over B, C")
+}
