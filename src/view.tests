@@ -4,6 +4,7 @@ import random
 import ./chart { Line }
 import ./dig { Dig }
 import ./history { SiteNumber }
+import ./keyboard { frame_after }
 import ./material { Material }
 import ./reader { read_back }
 import ./samples { small_site }
@@ -14,11 +15,6 @@ import ./square { all_squares }
 fn screen_of(edit state: App, keys: Str, size: (Int, Int) = (80, 24)) -> Text {
   var session = ui.Session.new(size)
   frame_after(edit session, edit state, keys).text()
-}
-
-fn frame_after(edit session: ui.Session, edit state: App, keys: Str) -> tui.Frame {
-  session.send_keys(keys, uses_alt: false)
-  session.render((edit provider) => with ui.View = edit provider { show(edit state) })
 }
 
 // On the small site, she starts over the brick floor, one step east of the shilling. The rows
