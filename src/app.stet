@@ -33,6 +33,8 @@ pub type App {
   pub readonly review: Review? = none,
   pub bookmark: Bookmark = Bookmark {},
 }
+  // The review that she's shown is that of her dig as it stands.
+  claim if @review is some(shown) { shown == Review.of(@dig) }
 
 const welcome = "A tavern lies under this garden. Press ? to learn the job, or x to strip the soil."
 
@@ -53,11 +55,15 @@ pub fn App.name(self, deposit: DepositId) -> Text {
 }
 
 pub fn App.walk(edit self, direction: Direction) {
+  require @review is none
+
   @stretch = none
   @dig.walk(direction)
 }
 
 pub fn App.scrape(edit self) {
+  require @review is none
+
   @stretch = none
   (before, known) = (@dig.top(@dig.position), @dig.seen.deposits.size)
   stroke = @dig.scrape()
@@ -83,6 +89,8 @@ pub fn App.scrape(edit self) {
 
 // Stripping is too quick to see what lay on what, so it only reports what's new.
 pub fn App.strip(edit self) {
+  require @review is none
+
   if @dig.level(@dig.position) == 0 { return @say_natural() }
 
   @stretch = none
@@ -104,6 +112,8 @@ pub fn App.strip(edit self) {
 }
 
 pub fn App.go_to_find(edit self) {
+  require @review is none
+
   square = @dig.nearest_find() else return @say("No find is waiting to be bagged.")
   @stretch = none
   @dig.walk_to(square)
@@ -111,6 +121,8 @@ pub fn App.go_to_find(edit self) {
 }
 
 pub fn App.bag(edit self) {
+  require @review is none
+
   found = @dig.bag_find() else return @say("There's nothing here to bag.")
   @say("Bagged from {@name(found.deposit)}: {describe(found.find)}.", :good)
   match found.find {
@@ -121,6 +133,8 @@ pub fn App.bag(edit self) {
 }
 
 pub fn App.follow_edge(edit self) {
+  require @review is none
+
   stretch = edge.follow(@dig, @stretch?.end()) else return @say(
     "{@name(@dig.top(@dig.position))} fills the trench, so it has no edge to follow."
   )
@@ -144,6 +158,8 @@ fn App.describe_edge(self, reading: Reading) -> Text {
 
 // Takes the next letter of a record that she's making or erasing.
 pub fn App.pick(edit self, purpose: Purpose, upper: DepositId?, letter: Char) {
+  require @review is none
+
   @prompt = none
   deposit = @dig.seen.deposit(letter)
     else return @say("No deposit has that letter, so your records are as they were.", :warning)
@@ -157,6 +173,8 @@ pub fn App.pick(edit self, purpose: Purpose, upper: DepositId?, letter: Char) {
 
 // Whether a record is true isn't said until the review.
 fn App.record(edit self, link: Link) {
+  require @review is none
+
   (upper, lower) = (@letter(link.upper), @letter(link.lower))
   was_implied = @dig.diagram.order().is_later(link.upper, link.lower)
   @dig.diagram.record(link) catch circle {
@@ -176,6 +194,8 @@ fn App.record(edit self, link: Link) {
 }
 
 fn App.erase(edit self, link: Link) {
+  require @review is none
+
   stated = "{@letter(link.upper)} lies over {@letter(link.lower)}"
   if @dig.diagram.erase(link) {
     @say("Erased the record that {stated}.")

@@ -3,8 +3,8 @@
 import ./diagram { Diagram }
 import ./lettering { Lettering }
 import ./material { Material }
-import ./order { Dating, DepositId, leads_down }
-import ./site { Find, Site, Spit, Year }
+import ./order { Dating, DepositId, Link, leads_down }
+import ./site { Find, Site, Spit, Year, is_contact }
 import ./square { Direction, Square, all_squares, area, height, width }
 
 // Where a spit is. Level 0 is the natural ground at the bottom of the square.
@@ -51,6 +51,11 @@ pub spec fn was_buried(site: Site, found: Found) -> Bool {
   found.place.level < column.size
     and column[found.place.level].find == found.find
     and column[found.place.level].deposit == found.deposit
+}
+
+// Whether the two deposits still touch in this square.
+pub spec fn survives_in(dig: Dig, link: Link, square: Square) -> Bool {
+  any level in 0..dig.level(square) + 1 { is_contact(dig.site.column(square), level, link) }
 }
 
 // What one stroke of the trowel did.

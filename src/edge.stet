@@ -1,5 +1,5 @@
 // Following the edge of a deposit, to see whether it laps over its neighbor or runs beneath it.
-import ./dig { Dig }
+import ./dig { Dig, survives_in }
 import ./order { DepositId, Link }
 import ./site { contact_below }
 import ./square { Direction, Square, all_squares }
@@ -16,10 +16,25 @@ pub data Stretch { edges: List<Edge>, reading: Reading } where not edges.is_empt
 
 pub fn Stretch.end(self) -> Edge { @edges[@edges.size - 1] }
 
+// Whether the order that a reading gives, if any, is a real contact.
+spec fn is_true(dig: Dig, reading: Reading) -> Bool {
+  match reading.lie {
+    :laps_over => still_touch(dig, Link { upper: reading.here, lower: reading.across })
+    :runs_under => still_touch(dig, Link { upper: reading.across, lower: reading.here })
+    :unclear => true
+  }
+}
+
+spec fn still_touch(dig: Dig, link: Link) -> Bool {
+  link.upper > link.lower and any square: Square { survives_in(dig, link, square) }
+}
+
 // Follows the edge of the deposit underfoot clockwise, for as long as it reads the same. It goes on
 // from `previous` if there's one, and otherwise starts at the nearest edge. Returns none if the
 // deposit fills the trench.
 pub fn follow(dig: Dig, previous: Edge?) -> Stretch? {
+  claim if result is some(stretch) { is_true(dig, stretch.reading) }
+
   ahead = if previous is some(last) {
     lap = outline(dig, last)
     lap[1..] + [last]
@@ -34,6 +49,8 @@ pub fn follow(dig: Dig, previous: Edge?) -> Stretch? {
 
 // The trowel's tip lifts the lip of each deposit, and so reaches only what's directly beneath it.
 fn read_edge(dig: Dig, edge: Edge) -> Reading {
+  claim is_true(dig, result)
+
   beyond = edge.square.next(edge.side) else panic("an edge has a square on both sides")
   (here, across) = (dig.top(edge.square), dig.top(beyond))
   lie: Lie = if underside(dig, edge.square) == Link { upper: here, lower: across } {
@@ -49,6 +66,8 @@ fn read_edge(dig: Dig, edge: Edge) -> Reading {
 
 // The contact at the bottom of the deposit that's showing in a square.
 fn underside(dig: Dig, square: Square) -> Link? {
+  claim if result is some(contact) { survives_in(dig, contact, square) }
+
   for level in reverse 0..dig.level(square) + 1 {
     if contact_below(dig.site.column(square), level) is some(link) { return link }
   }

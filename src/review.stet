@@ -1,5 +1,5 @@
 // What the supervisor has to say about a finished dig.
-import ./dig { Dig, Found, Place, was_buried }
+import ./dig { Dig, Found, Place, survives_in, was_buried }
 import ./lettering { Lettering }
 import ./marking { Mark }
 import ./order { Link, leads_down }
@@ -24,11 +24,6 @@ pub data Review {
 spec fn is_gone_from(dig: Dig, link: Link, square: Square) -> Bool {
   column = dig.site.column(square)
   any level in dig.level(square) + 1..column.size { is_contact(column, level, link) }
-}
-
-// Whether the two deposits still touch in this square.
-spec fn survives_in(dig: Dig, link: Link, square: Square) -> Bool {
-  any level in 0..dig.level(square) + 1 { is_contact(dig.site.column(square), level, link) }
 }
 
 spec fn is_lost_contact(dig: Dig, link: Link) -> Bool {
