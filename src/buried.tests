@@ -175,7 +175,18 @@ test "a test pit gives away nothing beside it or below it" {
   set_time_limit(180s)
   strokes = each(0..12)
   var rng = random.new(u32(strokes))
-  _ = expect_no_leak(2, ["lllll", " b".repeat(strokes), "e", "e", "f", "d"], edit rng)
+  var moves: List<Text> = [each("hhhhh", "lllll")]
+  for _ in 0..strokes { moves.append([" ", "b"]) }
+  moves.append(["e", "e", "f", "d"])
+  _ = expect_no_leak(2, moves, edit rng)
+}
+
+test "an edge says nothing of how its two deposits lie elsewhere" {
+  set_time_limit(180s)
+  number = u32(each(1..=6))
+  var rng = random.new(number), moves: List<Text> = ["x", each("hhhhh", "lllll")]
+  for _ in 0..3 { moves.append(["x", "e", "e", "e", "e", "e"]) }
+  _ = expect_no_leak(number, moves, edit rng)
 }
 
 test "of two circles that a record would close, the real order doesn't choose the one to name" {
