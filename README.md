@@ -24,15 +24,27 @@ It needs a terminal of at least 80 by 22. From 120 columns on, your diagram grow
 To start, press `x` to take off the soil, and then `r` `a` `b` to record that it lay over B. Follow edges with `e` until you find a deposit that nothing covers. Record what it lies on, strip it, and go on to the next.
 
 ## What's proved
-- No deposit on any site contains a coin made after it was laid down, and no deposit lies over a later one (src/site.stet).
-- Your records never make a circle. A record is refused only if it would close one, and a refusal changes none of the others (src/diagram.stet).
-- A record is marked wrong only if the opposite holds in every history that could have left those layers, the real one included. A link is called missed only if it holds in every such history and your records don't imply it (src/marking.stet).
-- A record is marked right just when a chain of contacts in the ground runs its way, and wrong just when one runs the other way.
+- **The ground** (src/site.stet). No deposit on any site contains a coin made after it was laid down, and no deposit lies over a later one.
+- **Your records** (src/diagram.stet) never make a circle. A record is refused only if it would close one, and a refusal changes none of the others. That your keys make the record that you meant is only tested.
+- **Your marks** (src/marking.stet, src/review.stet). The review marks every record: right just when a chain of contacts in the ground runs its way, and wrong just when one runs the other way. It lists as missed just the lines of the ground's diagram that your records don't imply, so if it lists none, you have the ground's whole order.
+- **Fairness** (the same files). A record is marked wrong only if the opposite holds in every history that could have left those layers, the real one included. A link is called missed or dug away only if it holds in every such history.
+- **Lost evidence** (src/review.stet). The review has every contact that you dug away entirely and that your records don't imply, with just the squares where it was, and every find that you dug away unbagged. It has no others. That each is listed only once is only tested.
+- **The review is of your dig** as it stands (src/app.stet). Putting it on the screen is only tested.
+- **A diagram's lines** (src/order.stet). The links that are chosen for drawing give exactly the order that you recorded, or that the ground shows, and none is a shortcut past another deposit. Lettering and drawing them is only tested.
+- **"Not before"** (src/dig.stet) is the date of the latest coin that you've bagged from a deposit, or from any that your records now put beneath it. If your records are true, it's never later than the deposit. Showing it is only tested.
+- **Digging** (src/dig.stet). A deposit has a letter just when you've dug down to it. Each find in your bag came from the deposit on its label, and is bagged once. A stroke throws out only a find that was already showing. Stripping takes nothing but the deposit underfoot. That it takes all that shows of it is only tested.
+- **Edges** (src/edge.stet). If an edge is read as one deposit lying on another, it does, in ground that's still there. That an edge gives an order where it could is only tested, as are the walk along it and the words.
+
+The proofs cover calls that return. They don't rule out a panic.
 
 ## What's only tested
-- That your keys make the record that you meant, and that the screen shows the marks, dates and diagrams as they were worked out. Drawn diagrams are read back, line by line.
-- That the review lists every missed link, and just the contacts and finds that you dug away unrecorded.
-- That edges and scrapes tell the truth, and that the screen gives away nothing that's still buried.
+No proof reaches the keys or the screen.
+- That the screen gives away nothing that's still buried. Generated digs are typed again on a twin site, which has what was uncovered, but other years, another order of events, and other deposits and finds below. Text and colors have to match after every move (src/buried.tests).
+- That the diagrams are drawn truly. They're read back, line by line, from beside the trench, the notebook and the review, with 15 deposits, which is the most that a site has. The tallest and widest are read by scrolling at 80 by 22 (src/view.tests).
+- That the screen shows the dates (src/view.tests), and the marks and the map of each loss (src/review_view.tests), as they were worked out.
+- What a scrape says, the real history and the section, on a hand-made site.
 - That every tavern has floors, pits, repairs and ash, and fits on the screen.
 
-Indexes and arithmetic that the compiler didn't prove are checked as the program runs.
+## What's checked as it runs
+- That no command walks, digs or records once there's a review.
+- Indexes and arithmetic that the compiler didn't prove.
