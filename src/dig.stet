@@ -75,9 +75,6 @@ pub fn Dig.new(take site: Site) -> Dig {
   var seen = Lettering.new()
   for i, column in site.columns {
     invariant every done in 0..i { seen.deposits.has(site.columns[done][levels[done]].deposit) }
-    invariant every deposit in seen.deposits {
-      any done in 0..i { site.columns[done][levels[done]].deposit == deposit }
-    }
 
     seen.add(column[levels[i]].deposit)
   }
@@ -198,11 +195,7 @@ pub fn Dig.strip(edit self) -> Stripped {
   deposit = @top(@position)
   var stripped = Stripped {}
   for square in all_squares {
-    invariant @has_only_lost(old self, deposit)
-
     while @top(square) == deposit {
-      invariant @has_only_lost(old self, deposit)
-
       match @scrape_at(square) {
         :at_bottom => break
         :struck(_) => {

@@ -88,10 +88,6 @@ pub proof fn contacts_have_no_circle(site: Site) {
   claim order.has_no_circle(site.contacts())
 
   contacts_reveal_their_order(site)
-  prove every deposit: DepositId { not leads_down(site.contacts(), deposit, deposit) } by {
-    prove not is_revealed(site, Link { upper: deposit, lower: deposit })
-      or not leads_down(site.contacts(), deposit, deposit)
-  }
 }
 
 proof fn contacts_reveal_their_order(site: Site) {

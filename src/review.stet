@@ -167,10 +167,6 @@ fn lost_finds(dig: Dig) -> List<Found> {
   proof square.every_square_is_listed()
   var lost = List<Found>()
   for at, square in all_squares {
-    invariant every found: Found {
-      lost.has(found) == (found.place.square.index() < at and is_lost_find(dig, found))
-    }
-
     for level, spit in dig.site.column(square) {
       invariant every found: Found {
         lost.has(found)

@@ -63,8 +63,8 @@ proof fn halves_are_shorter(links: [Link], ends: Link, middle: DepositId, limit:
 
   if limit > 0 {
     halves_are_shorter(links, ends, middle, limit - 1)
-    leading_down_is_transitive(links, ends.upper, middle, limit - 1)
-    leading_down_is_transitive(links, limit - 1, middle, ends.lower)
+    leading_down_is_transitive(links, ends.upper, middle, limit - 1)  // For the lower half.
+    leading_down_is_transitive(links, limit - 1, middle, ends.lower)  // For the upper half.
   }
 }
 
@@ -89,6 +89,6 @@ proof fn direct_links_lead_as_far(direct: [Link], links: [Link], ends: Link) {
   } else if leads_down(links, ends.upper, ends.lower) {
     detour_has_a_first_link(links, ends)
     prove first_link(links, ends.upper, ends.lower) == ends
-    link_leads_down(direct, ends)
+    link_leads_down(direct, ends)  // With no detour, the link was kept.
   }
 }
