@@ -177,7 +177,9 @@ test "a test pit gives away nothing beside it or below it" {
   var rng = random.new(u32(strokes))
   var moves: List<Text> = [each("hhhhh", "lllll")]
   for _ in 0..strokes { moves.append([" ", "b"]) }
-  moves.append(["e", "e", "f", "d"])
+
+  // She follows the pit's edge from inside it, and then from its rim.
+  moves.append(["e", "e", "k", "e", "e", "f", "d"])
   _ = expect_no_leak(2, moves, edit rng)
 }
 
