@@ -11,6 +11,15 @@ expect draw([]).is_empty()
 expect draw(lines_of("AB BC")) == ["[A]", " │", "[B]", " │", "[C]"]
 expect draw(lines_of("AB AC BD CD")) == ["[A]", " ├───┐", "[B] [C]", " ├<──┘", "[D]"]
 
+test "no line hangs from a deposit that lies over nothing" {
+  expect draw(lines_of("AB AC BD BE")) == ["[A]", " ├───┐", "[B] [C]", " ├───────┐", "[D]     [E]"]
+}
+
+test "no branch comes down just beneath a deposit that it isn't from" {
+  expect draw(lines_of("BD CA DE DF"))
+    == ["[B] [C]", " │   │", "[D] [A]", " ├───────┐", "[E]     [F]"]
+}
+
 test "a drawing reads back as the lines that it was given" (pairs: List<(Few, Few)>, seed: u32) {
   var letters = "ABCDEFGHI".char_list(), rng = random.new(seed), lines = List<Line>()
   rng.shuffle(edit letters)
