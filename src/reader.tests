@@ -2,13 +2,14 @@
 import ./chart { Line }
 
 // Reads a drawing as a person would: down from each box, along each branch, and never up or against
-// an arrow.
+// an arrow. Whatever goes down from just beneath a box is taken to come from it, and every line has
+// to end at a box.
 pub fn read_back(rows: [Text]) -> List<Line> {
   grid = rows.map(row => row.pad_end(200).char_list())
   var lines = List<Line>()
   for y, row in grid {
     for x, upper in row {
-      if upper is 'A'..='Z' {
+      if upper is 'A'..='Z' and grid.get(y + 1) is some(below) and below[x] is not ' ' | '─' {
         lines.append(trace_down(grid, x, y + 1).map(lower => Line { upper, lower }))
       }
     }
@@ -18,16 +19,16 @@ pub fn read_back(rows: [Text]) -> List<Line> {
 }
 
 fn trace_down(grid: [List<Char>], x: Int, y: Int) -> List<Char> {
-  row = grid.get(y) else return []
+  row = grid.get(y) else panic("a line ends nowhere")
   match row[x] {
     'A'..='Z' => [row[x]]
-    '│' => trace_down(grid, x, y + 1)
+    '│' | '┐' | '┬' => trace_down(grid, x, y + 1)
     '└' => trace_across(grid, x, y, 1)
     '┘' => trace_across(grid, x, y, -1)
     '├' if row[x + 1] != '<' => trace_down(grid, x, y + 1) + trace_across(grid, x, y, 1)
     '┤' if row[x - 1] != '>' => trace_down(grid, x, y + 1) + trace_across(grid, x, y, -1)
     '├' | '┤' => trace_down(grid, x, y + 1)
-    else => []
+    else => panic("a line ends nowhere")
   }
 }
 
