@@ -14,8 +14,14 @@ pub data Line { upper: Char, lower: Char }
 
 const lane_width = 4
 
-// `lanes` has the deposit that each lane leads down to, or has just left.
-type Chart { lanes: List<Char?>, rows: List<Text> = [] }
+type Chart {
+  // The deposit that each lane leads down to, or has just left.
+  lanes: List<Char?>,
+  // The lanes that end in the last row of boxes. A branch that came down in one would seem to hang
+  // from its box.
+  dead_ends: List<Size> = [],
+  rows: List<Text> = [],
+}
 
 // The lines can't make a circle.
 pub fn draw(lines: [Line]) -> List<Text> {
@@ -26,11 +32,12 @@ pub fn draw(lines: [Line]) -> List<Text> {
     if tier.is_empty() { panic("the lines make a circle") }
     waiting.retain(letter => not tier.has(letter))
     chart.add_boxes(tier)
+    chart.end_lanes(tier.filter(letter => not lines.any(line => line.upper == letter)))
 
     rows_before = chart.rows.size
     for letter in tier {
       beneath = lines.filter(line => line.upper == letter).map(line => line.lower)
-      chart.connect(letter, beneath.sorted())
+      if not beneath.is_empty() { chart.connect(letter, beneath.sorted()) }
     }
 
     if chart.rows.size == rows_before and not waiting.is_empty() {
@@ -55,6 +62,11 @@ fn Chart.add_boxes(edit self, tier: [Char]) {
   }
 
   @add_row(row)
+}
+
+fn Chart.end_lanes(edit self, letters: [Char]) {
+  @dead_ends = letters.map(letter => @lane_of(letter))
+  for lane in @dead_ends { @lanes[lane] = none }
 }
 
 fn Chart.connect(edit self, letter: Char, beneath: [Char]) {
@@ -85,7 +97,7 @@ fn Chart.join(edit self, from: Size, to: Size, goes_on: Bool) {
 fn Chart.fork(edit self, from: Size, letters: [Char]) {
   var opened = List<Size>(), lane = from
   for letter in letters {
-    while lane < @lanes.size and @lanes[lane] is not none { lane += 1 }
+    while lane < @lanes.size and (@lanes[lane] is not none or @dead_ends.has(lane)) { lane += 1 }
     @lanes.grow_to(lane + 1, none)
     @lanes[lane] = letter
     opened.push(lane)
