@@ -174,6 +174,14 @@ test "the review takes a y, and then the dig is over" {
   expect screen_after("vyn").contains("A tavern lies under this garden.")
 }
 
+test "leaving the review takes a y, since she can't get it back" {
+  var state = App.of(1, Dig.new(small_site())), session = ui.Session.new((80, 22))
+  review = frame_after(edit session, edit state, "xradvy").text()
+  asked = frame_after(edit session, edit state, each("n", "q")).text()
+  expect not session.has_quit() and asked.contains("(y/n)")
+  expect frame_after(edit session, edit state, "n").text() == review
+}
+
 test "the review sorts her records, and leaves a guess unmarked" {
   screen = screen_after("xradrbdrbcvy")
   expect screen.contains("Your diagram has 1 of the ground's 5 links, with 1 wrong record.")
