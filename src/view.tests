@@ -182,6 +182,27 @@ test "leaving the review takes a y, since she can't get it back" {
   expect frame_after(edit session, edit state, "n").text() == review
 }
 
+// Up, Down, Right, Left, Page Up, Page Down, Esc, Enter, Tab and Backspace.
+const special_keys: List<Text> = [
+  "\x1b[A", "\x1b[B", "\x1b[C", "\x1b[D", "\x1b[5~", "\x1b[6~", "\x1b", "\r", "\t", "\x7f",
+]
+
+test "no key that's pressed or held ends her dig or her review, on any page" {
+  set_time_limit(180s)
+  to_review = List.filled_by(5, tab => "vy" + "\x1b[C".repeat(tab))
+  to_page = each(to_review + ["", "d", "?"])
+  var before = App.of(1, Dig.new(small_site()))
+  _ = screen_of(edit before, "xrad{to_page}")
+  for key in List.filled_by(95, i => "{Char(u8(' ' + i))}") + special_keys {
+    var state = copy before, session = ui.Session.new((80, 22))
+    for _ in 0..3 {
+      _ = frame_after(edit session, edit state, key)
+      expect not session.has_quit()
+      expect state.dig.diagram == before.dig.diagram and state.review == before.review
+    }
+  }
+}
+
 test "the review sorts her records, and leaves a guess unmarked" {
   screen = screen_after("xradrbdrbcvy")
   expect screen.contains("Your diagram has 1 of the ground's 5 links, with 1 wrong record.")
