@@ -26,5 +26,5 @@
 - "Not before" is the latest coin that she has bagged from a deposit, or from any that her own diagram puts beneath it.
 - A link is missed if it's a line of the ground's diagram and her records don't imply it, whether or not she dug that far.
 - A contact was dug away unrecorded if no square of it is left and her records don't imply its order.
-- The review ends the dig. Ending and quitting both ask for a `y`, and nothing is saved.
+- The review ends the dig. Ending it, starting a new site and quitting by `q` all ask for a `y`, and nothing is saved.
 - In a window that's too small, only Ctrl-C and the terminal's other control keys work.

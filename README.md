@@ -19,6 +19,7 @@ It needs a terminal of at least 80 by 22. From 120 columns on, your diagram grow
 | `u` and two letters | Erase that record |
 | `d` | Show your diagram, records and finds |
 | `v` | End the dig and see the review. Left and Right turn its pages |
+| `n` | From the review, start on a new site |
 | `?`, `q` | Help, and quit |
 
 To start, press `x` to take off the soil, and then `r` `a` `b` to record that it lay over B. Follow edges with `e` until you find a deposit that nothing covers. Record what it lies on, strip it, and go on to the next.

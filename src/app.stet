@@ -14,7 +14,7 @@ pub data Message { text: Text, tone: Tone = :plain }
 pub type Purpose = record | erase
 
 // A question that's waiting for its next key.
-pub type Prompt = pick(Purpose, upper: DepositId?) | finish | quit
+pub type Prompt = pick(Purpose, upper: DepositId?) | finish | new_site | quit
 
 // Where she is in the review.
 pub data Bookmark { tab: Size = 0, loss: Size = 0, section_row: Size = square.height / 2 }

@@ -36,6 +36,7 @@ pub fn show(edit app: App) {
     if columns < min_columns or rows < min_rows { return too_small() }
 
     ui.label("Digging the Tavern Floor · site {app.number}", style: heading)
+    prompt_keys(edit app)
     if app.review is not none { return review_page(edit app) }
 
     match app.page {
@@ -44,7 +45,6 @@ pub fn show(edit app: App) {
       :help => return help_page(edit app)
     }
 
-    prompt_keys(edit app)
     if ui.is_pressed(:char('?')) { app.page = :help }
     if ui.is_pressed(:char('v')) { app.prompt = :finish }
     if ui.is_pressed(:char('q')) { app.prompt = :quit }
@@ -118,9 +118,14 @@ fn help_page(edit app: App) {
 
 fn review_page(edit app: App) {
   if app.review is some(review) { review_view.show(app.dig, review, edit app.bookmark) }
-  key_line([("← →", "page"), ("↑ ↓", "move"), ("n", "new site"), ("q", "quit")])
-  if ui.is_pressed(:char('n')) { app = App.new(random_site()) }
-  if ui.is_pressed(:char('q')) { ui.quit() }
+  if app.prompt is none {
+    key_line([("← →", "page"), ("↑ ↓", "move"), ("n", "new site"), ("q", "quit")])
+  } else {
+    message_line(app)
+  }
+
+  if ui.is_pressed(:char('n')) { app.prompt = :new_site }
+  if ui.is_pressed(:char('q')) { app.prompt = :quit }
 }
 
 fn record_keys(edit app: App) {
@@ -149,6 +154,7 @@ fn question(app: App, prompt: Prompt) -> Text {
       "{verb}: {sentence}   Press a letter, or Esc."
     }
     :finish => "End the dig and see the review? You can't dig or record after that. (y/n)"
+    :new_site => "Start on a new site? This review isn't saved. (y/n)"
     :quit => "Quit? The dig isn't saved. (y/n)"
   }
 }
@@ -161,6 +167,7 @@ fn prompt_keys(edit app: App) {
     match (prompt, key) {
       (:pick(purpose, upper), :char(letter)) => app.pick(purpose, upper, letter)
       (:finish, :char('y')) => app.finish()
+      (:new_site, :char('y')) => app = App.new(random_site())
       (:quit, :char('y')) => ui.quit()
       else => app.prompt = none
     }

@@ -171,7 +171,7 @@ test "a small screen says so, and digs nothing" {
 test "the review takes a y, and then the dig is over" {
   expect screen_after("v").contains("End the dig") and screen_after("vn") == screen_after("")
   expect screen_after("vyx rab") == screen_after("vy")
-  expect screen_after("vyn").contains("A tavern lies under this garden.")
+  expect screen_after("vyny").contains("A tavern lies under this garden.")
 }
 
 test "leaving the review takes a y, since she can't get it back" {

@@ -55,7 +55,7 @@ fn main() {
   terminal.add("vy".bytes)
   wait_for(terminal, edit screen, "Wrong: the ground shows the opposite")
   if screen.frame(0).text().contains("still in the ground") { panic("some ground was left") }
-  terminal.add("q".bytes)
+  terminal.add("qy".bytes)
 
   // Read to the end, since it can't end while the terminal's buffer is full.
   while tasks.limit_waits(10s, () => terminal.next()) is not none {}
