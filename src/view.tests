@@ -101,6 +101,16 @@ test "she's told when she throws a find away" {
   expect screen_after("xhxx").contains("You throw out 1 unbagged find!")
 }
 
+test "on the smallest screen, a long message still says what she threw away" {
+  var stripped = App.new(4), scraped = App.new(11)
+  expect screen_of(edit stripped, "hhhhhhhhhkk  x", (80, 22))
+    .replace("\n", " ")
+    .contains("You throw out 1 unbagged find!")
+  expect screen_of(edit scraped, "hk     ", (80, 22))
+    .replace("\n", " ")
+    .contains("a crown of the Commonwealth, dated 1649.")
+}
+
 // From here on: A is the soil, B the clay, C the brick and D the ash.
 test "following an edge says how the deposits lie" {
   expect screen_after("e").contains("fills the trench")
