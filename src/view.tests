@@ -482,3 +482,34 @@ test "beside the trench, her diagram is shown whole or not at all" {
   expect narrower.contains("Press d") and not narrower.contains("[A]")
   expect narrower.contains("A lies over B, C")
 }
+
+// Types the keys on a screen with the fewest rows, and reads the message back from its left side.
+fn expect_whole_message(edit state: App, keys: Str, columns: Int) {
+  rows = screen_of(edit state, keys, (columns, min_rows)).lines().map(row => {
+    row.char_list().first_items(min_columns).map(char => "{char}").join("")
+  })
+
+  expect rows.map(row => row.trim()).join(" ").contains(state.message.text)
+}
+
+test "whatever she's told as she digs through a find is shown whole" (number: SiteNumber) {
+  set_time_limit(180s)
+  var dig = Dig.new(history.invent(number))
+  columns = each(min_columns, wide_columns)
+  for square in all_squares {
+    if dig.site.column(square).all(spit => spit.find is none) { continue }
+    dig.walk_to(square)
+    var state = App.of(number, dig)
+    while state.dig.level(square) > 0 and state.dig.showing_find(square) is none { state.scrape() }
+    for key in [" ", "x", "b", "e"] {
+      var branch = copy state
+      expect_whole_message(edit branch, key, columns)
+    }
+  }
+}
+
+test "the refusal of the longest circle is shown whole" {
+  var state = with_records(tiers("A B C D E F G H I J K L M N O"))
+  expect_whole_message(edit state, each("roa", "droa"), each(min_columns, wide_columns))
+  expect state.message.text.contains("over N over O.")
+}
