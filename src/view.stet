@@ -61,6 +61,7 @@ fn trench_page(edit app: App, columns: Size) {
     ui.column(width: :fixed(min_columns), () => {
       trench(app)
       message_line(app)
+      trench_key_lines()
     })
 
     if columns >= wide_columns {
@@ -68,25 +69,32 @@ fn trench_page(edit app: App, columns: Size) {
     }
   })
 
-  key_line([
-    ("arrows", "walk"),
-    ("Space", "scrape"),
-    ("x", "strip"),
-    ("e", "follow edge"),
-    ("f", "go to find"),
-    ("b", "bag"),
-  ])
-  key_line([
-    ("r", "record"),
-    ("u", "erase"),
-    ("d", "diagram"),
-    ("v", "review"),
-    ("?", "help"),
-    ("q", "quit"),
-  ])
   trench_keys(edit app)
   record_keys(edit app)
   if ui.is_pressed(:char('d')) { app.page = :notebook }
+}
+
+// These only take the room that's left, so on a short screen they give way to a long message.
+fn trench_key_lines() {
+  ui.column(height: :fill, () => {
+    ui.spacer()
+    key_line([
+      ("arrows", "walk"),
+      ("Space", "scrape"),
+      ("x", "strip"),
+      ("e", "follow edge"),
+      ("f", "go to find"),
+      ("b", "bag"),
+    ])
+    key_line([
+      ("r", "record"),
+      ("u", "erase"),
+      ("d", "diagram"),
+      ("v", "review"),
+      ("?", "help"),
+      ("q", "quit"),
+    ])
+  })
 }
 
 fn notebook_page(edit app: App) {

@@ -483,12 +483,14 @@ test "beside the trench, her diagram is shown whole or not at all" {
   expect narrower.contains("A lies over B, C")
 }
 
-// Types the keys on a screen with the fewest rows, and reads the message back from its left side.
+// Types the keys on a screen with the fewest rows, and reads the message back.
 fn expect_whole_message(edit state: App, keys: Str, columns: Int) {
-  rows = screen_of(edit state, keys, (columns, min_rows)).lines().map(row => {
-    row.char_list().first_items(min_columns).map(char => "{char}").join("")
-  })
+  screen = screen_of(edit state, keys, (columns, min_rows))
 
+  // Beside the trench, the rest of a row is the diagram's panel.
+  width = if state.page is :trench { min_columns } else { columns }
+  rows =
+    screen.lines().map(row => row.char_list().first_items(width).map(char => "{char}").join(""))
   expect rows.map(row => row.trim()).join(" ").contains(state.message.text)
 }
 
