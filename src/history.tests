@@ -41,6 +41,11 @@ test "a site has coins, dice, and orders that the ground can't reveal" {
   expect not revealed.is_later(4, 3) and not revealed.is_later(3, 4)
 }
 
+test "a site has a die, even where chance would give it only coins" {
+  site = invent(each(72, 563, 2073))
+  expect site.columns.any(column => column.any(spit => spit.find is some(:die(_, _))))
+}
+
 test "some deposits are hidden beneath the floors when the soil comes off" {
   site = invent(u32(each(1..=8)))
   soil = site.deposits.size - 1
