@@ -21,6 +21,15 @@ const wall_height = 4
 const oldest_coin_age = 25
 
 pub fn invent(number: SiteNumber) -> Site {
+  // Every site has a die and a coin to find.
+  claim any column in result.columns {
+    any spit in column { spit.find is some(:die(_, _)) }
+  }
+
+  claim any column in result.columns {
+    any spit in column { spit.find is some(:coin(_, _)) }
+  }
+
   var rng = random.new(number)
   natural = Deposit { material: :river_gravel, laid: rng.between(1585, 1640) }
   wall_x = rng.between(9, width - 9)
