@@ -47,5 +47,6 @@ No proof reaches the keys or the screen.
 - That every tavern has floors, pits, repairs and ash, and fits on the screen.
 
 ## What's checked as it runs
+- That a site has at least one die and one coin. If it lacks either, it's invented again.
 - That no command walks, digs or records once there's a review.
 - Indexes and arithmetic that the compiler didn't prove.

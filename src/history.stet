@@ -31,6 +31,13 @@ pub fn invent(number: SiteNumber) -> Site {
   }
 
   var rng = random.new(number)
+  loop {
+    site = invent_once(edit rng)
+    if has_dice_and_coins(site) { return site }
+  }
+}
+
+fn invent_once(edit rng: Rng) -> Site {
   natural = Deposit { material: :river_gravel, laid: rng.between(1585, 1640) }
   wall_x = rng.between(9, width - 9)
   door_y = rng.between(2, height - 5)
@@ -38,7 +45,14 @@ pub fn invent(number: SiteNumber) -> Site {
   builder.build()
   builder.run_the_tavern()
   builder.abandon()
+  rng = builder.rng
   builder.site
+}
+
+// What's lost is left to chance, so about one site in a thousand lacks one or the other.
+fn has_dice_and_coins(site: Site) -> Bool {
+  site.columns.any(column => column.any(spit => spit.find is some(:die(_, _))))
+    and site.columns.any(column => column.any(spit => spit.find is some(:coin(_, _))))
 }
 
 fn Builder.build(edit self) {
