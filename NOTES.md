@@ -3,6 +3,9 @@
 ## Open questions
 - **What can the ground reveal?** We take it to be that one deposit lies directly on another in some square, and whatever follows from a chain of such contacts. Coins reveal no order, since an old coin can be dropped at any later time.
 - **Is a lucky guess right?** A record that the ground can't settle is marked neither right nor wrong, whatever really happened.
+- **Does a pit's side reveal an order?** Today only what its fill rests on does. On about one site in 2,000, a pit cuts a layer that it isn't linked to from above, and a true record of that is left unmarked, as with the cess pit and the burnt thatch on site 1625. Counting sides would mark it, but she'd then need a way to see them.
+- **Should an edge show an order through a third deposit?** Today it shows only direct contact. On site 2, `x` and then `e` says of the brick floor and the soil that "neither lies on the other here", though the floor runs on beneath the soil, with ash between them. A student may take that to mean that they have no order.
+- **Should the notebook always show "Not before"?** At 80 columns, a diagram that's 12 or more boxes wide cuts those dates off. Recording the soil over all that it covered can make one. The dates still show beside the trench.
 
 ## Rules that must always hold
 1. No deposit contains a coin made after it was laid down.
@@ -17,6 +20,8 @@
 - A deposit keeps one letter even where it shows in separate patches. Letters go by order of discovery, and a record can only name a deposit that has come to light.
 - A pit has no context of its own for its cut. It's ordered against the layers that its fill rests on, which its stepped sides usually make all that it cuts.
 - Whatever a pit's digger turns up goes back in with the fill, so a pit can hold coins far older than itself.
+- A site has at least one die and one coin.
+- On about one site in 200, a pit has dug a whole deposit away. It's in the real history, but not in the ground's diagram.
 - The first stroke at a find uncovers it. The next, by scraping or stripping, throws it out unless it's been bagged.
 - Stripping names the deposits that are new, but not what the stripped one lay on.
 - The natural gravel can't be dug.
@@ -27,4 +32,5 @@
 - A link is missed if it's a line of the ground's diagram and her records don't imply it, whether or not she dug that far.
 - A contact was dug away unrecorded if no square of it is left and her records don't imply its order.
 - The review ends the dig. Ending it, starting a new site and quitting by `q` all ask for a `y`, and nothing is saved.
+- At 22 rows, a long message hides the second row of keys.
 - In a window that's too small, only Ctrl-C and the terminal's other control keys work.

@@ -33,8 +33,8 @@ To start, press `x` to take off the soil, and then `r` `a` `b` to record that it
 - **The review is of your dig** as it stands (src/app.stet). Putting it on the screen is only tested.
 - **A diagram's lines** (src/order.stet). The links that are chosen for drawing give exactly the order that you recorded, or that the ground shows, and none is a shortcut past another deposit. Lettering and drawing them is only tested.
 - **"Not before"** (src/dig.stet) is the date of the latest coin that you've bagged from a deposit, or from any that your records now put beneath it. If your records are true, it's never later than the deposit. Showing it is only tested.
-- **Digging** (src/dig.stet). A deposit has a letter just when you've dug down to it. Each find in your bag came from the deposit on its label, and is bagged once. A stroke throws out only a find that was already showing. Stripping takes nothing but the deposit underfoot. That it takes all that shows of it is only tested.
-- **Edges** (src/edge.stet). If an edge is read as one deposit lying on another, it does, in ground that's still there. That an edge gives an order where it could is only tested, as are the walk along it and the words.
+- **Digging** (src/dig.stet). A deposit has a letter just when you've dug down to it. Each find in your bag came from the deposit on its label, and is bagged once. A scrape throws out only a find that was already showing. Stripping takes nothing but the deposit underfoot. That it takes all that shows of it, and stops at each find that it uncovers, is only tested.
+- **Edges** (src/edge.stet). If an edge is read as one deposit lying on another, it does, somewhere in the ground that's left. That it does so at that very edge, and that an edge gives an order where it could, are only tested, as are the walk along it and the words.
 
 The proofs cover calls that return. They don't rule out a panic.
 
@@ -43,6 +43,7 @@ No proof reaches the keys or the screen.
 - That the screen gives away nothing that's still buried. Generated digs are typed again on a twin site, which has what was uncovered, but other years, another order of events, and other deposits and finds below. Text and colors have to match after every move (src/buried.tests).
 - That the diagrams are drawn truly. They're read back, line by line, from beside the trench, the notebook and the review, with 15 deposits, which is the most that a site has. The tallest and widest are read by scrolling at 80 by 22 (src/view.tests).
 - That the screen shows the dates (src/view.tests), and the marks and the map of each loss (src/review_view.tests), as they were worked out.
+- That a message is shown whole at 80 by 22, and that no key but Ctrl-C ends the dig or leaves the review without asking (src/view.tests).
 - What a scrape says, the real history and the section, on a hand-made site.
 - That every tavern has floors, pits, repairs and ash, and fits on the screen.
 
