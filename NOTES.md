@@ -1,9 +1,6 @@
 # Notes
 
 ## Open questions
-- **What can the ground reveal?** We take it to be that one deposit lies directly on another in some square, and whatever follows from a chain of such contacts. Coins reveal no order, since an old coin can be dropped at any later time.
-- **Is a lucky guess right?** A record that the ground can't settle is marked neither right nor wrong, whatever really happened.
-- **Does a pit's side reveal an order?** Today only what its fill rests on does. On about one site in 2,000, a pit cuts a layer that it isn't linked to from above, and a true record of that is left unmarked, as with the cess pit and the burnt thatch on site 1625. Counting sides would mark it, but she'd then need a way to see them.
 - **Should an edge show an order through a third deposit?** Today it shows only direct contact. On site 2, `x` and then `e` says of the brick floor and the soil that "neither lies on the other here", though the floor runs on beneath the soil, with ash between them. A student may take that to mean that they have no order.
 - **Should the notebook always show "Not before"?** At 80 columns, a diagram that's 12 or more boxes wide cuts those dates off. Recording the soil over all that it covered can make one. The dates still show beside the trench.
 
@@ -17,8 +14,10 @@
 7. Until the review, the screen gives away nothing that I haven't uncovered.
 
 ## Other rules
+- The ground reveals that one deposit lies directly on another in some square, and whatever follows from a chain of such contacts. Coins give no order, since an old coin can be dropped at any later time.
+- A record that the ground can't settle is marked neither right nor wrong, whatever really happened.
 - A deposit keeps one letter even where it shows in separate patches. Letters go by order of discovery, and a record can only name a deposit that has come to light.
-- A pit has no context of its own for its cut. It's ordered against the layers that its fill rests on, which its stepped sides usually make all that it cuts.
+- A pit has no context of its own for its cut. Its side gives no order. Only what its fill rests on does, which its steps usually make all that it cuts.
 - Whatever a pit's digger turns up goes back in with the fill, so a pit can hold coins far older than itself.
 - A site has at least one die and one coin.
 - On about one site in 200, a pit has dug a whole deposit away. It's in the real history, but not in the ground's diagram.

@@ -24,6 +24,8 @@ It needs a terminal of at least 80 by 22. From 120 columns on, your diagram grow
 
 To start, press `x` to take off the soil, and then `r` `a` `b` to record that it lay over B. Follow edges with `e` until you find a deposit that nothing covers. Record what it lies on, strip it, and go on to the next.
 
+A pit's side gives no order. Only what its fill rests on does. So on about one site in 2,000, a pit cuts a layer and yet a true record of that is marked neither right nor wrong, as with the cess pit and the burnt thatch on site 1625.
+
 ## What's proved
 - **The ground** (src/site.stet). No deposit on any site contains a coin made after it was laid down, and no deposit lies over a later one.
 - **Your records** (src/diagram.stet) never make a circle. A record is refused only if it would close one, and a refusal changes none of the others. That your keys make the record that you meant is only tested.

@@ -12,6 +12,14 @@ test "the brick really is later than the clay, but nothing shows it" {
   expect verdict(over(brick, clay)) == :unknowable and verdict(over(clay, brick)) == :unknowable
 }
 
+test "a pit's side gives no order" {
+  site = history.invent(1625)
+  materials = site.deposits.map(deposit => deposit.material)
+  pit = DepositId(materials.find(:green_cess) else panic("the site has a cess pit"))
+  thatch = DepositId(materials.find(:burnt_thatch) else panic("the site has burnt thatch"))
+  expect pit > thatch and mark(site, [over(pit, thatch)])[0].verdict == :unknowable
+}
+
 test "only the direct links that her records don't imply are missed" {
   expect missed(small_site(), []).size == 5
   expect missed(small_site(), [
