@@ -120,6 +120,18 @@ test "following an edge says how the deposits lie" {
   expect screen_after("xhhhhhhhhkkkee").contains("D (grey ash) thins out and peels away from B")
 }
 
+// What she's told after these keys, on a new dig at the smallest screen.
+fn told_after(number: SiteNumber, keys: Str) -> Text {
+  var state = App.new(number)
+  expect_whole_message(edit state, keys, min_columns)
+  state.message.text
+}
+
+test "an edge with a third deposit between its two doesn't deny their order" {
+  expect told_after(2, each("    e", "xe"))
+    == "Along this edge, B (brick floor) meets A (garden soil), but you can't tell from here which is later."
+}
+
 test "an edge that she has dug away isn't followed any further" {
   expect screen_after("xe e").contains("E (river gravel) dips and runs on beneath")
 }
