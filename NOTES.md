@@ -1,7 +1,6 @@
 # Notes
 
 ## Open questions
-- **Should an edge show an order through a third deposit?** Today it shows only direct contact. On site 2, `x` and then `e` says of the brick floor and the soil that "neither lies on the other here", though the floor runs on beneath the soil, with ash between them. A student may take that to mean that they have no order.
 - **Should the notebook always show "Not before"?** At 80 columns, a diagram that's 12 or more boxes wide cuts those dates off. Recording the soil over all that it covered can make one. The dates still show beside the trench.
 
 ## Rules that must always hold
@@ -12,6 +11,7 @@
 5. The review shows all the evidence that I dug away unrecorded, and blames me for nothing else.
 6. My diagram shows the order that I recorded, and no other.
 7. Until the review, the screen gives away nothing that I haven't uncovered.
+8. An edge never tells me that two deposits have no order, and gives away nothing that's buried.
 
 ## Other rules
 - The ground reveals that one deposit lies directly on another in some square, and whatever follows from a chain of such contacts. Coins give no order, since an old coin can be dropped at any later time.
@@ -21,6 +21,7 @@
 - Whatever a pit's digger turns up goes back in with the fill, so a pit can hold coins far older than itself.
 - A site has at least one die and one coin.
 - On about one site in 200, a pit has dug a whole deposit away. It's in the real history, but not in the ground's diagram.
+- An edge shows an order just when one of its deposits rests directly on the other at that very edge, however thick the upper one is. Any other edge says "you can't tell from here which is later", whether the two only meet or have a third between them.
 - The first stroke at a find uncovers it. The next, by scraping or stripping, throws it out unless it's been bagged.
 - Stripping names the deposits that are new, but not what the stripped one lay on.
 - The natural gravel can't be dug.

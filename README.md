@@ -24,6 +24,8 @@ It needs a terminal of at least 80 by 22. From 120 columns on, your diagram grow
 
 To start, press `x` to take off the soil, and then `r` `a` `b` to record that it lay over B. Follow edges with `e` until you find a deposit that nothing covers. Record what it lies on, strip it, and go on to the next.
 
+An edge shows an order only where one deposit rests directly on the other. Two deposits may have an order that their edge doesn't show, as when a third is between them.
+
 A pit's side gives no order. Only what its fill rests on does. So on about one site in 2,000, a pit cuts a layer and yet a true record of that is marked neither right nor wrong, as with the cess pit and the burnt thatch on site 1625.
 
 ## What's proved

@@ -152,7 +152,7 @@ fn App.describe_edge(self, reading: Reading) -> Text {
     :laps_over => "{here} thins out and peels away from {across}"
     :runs_under if @dig.material(reading.across).kind is :pit => "{here} is cut into by {across}"
     :runs_under => "{here} dips and runs on beneath {across}"
-    :unclear => "{here} meets {across}, and neither lies on the other here"
+    :unclear => "{here} meets {across}, but you can't tell from here which is later"
   }
 }
 

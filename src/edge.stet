@@ -7,6 +7,8 @@ import ./square { Direction, Square, all_squares }
 // One side of a square, with a different deposit showing across it.
 pub data Edge { square: Square, side: Direction }
 
+// Two deposits may have an order even where their edge is `unclear`, since a third may be between
+// them.
 pub type Lie = laps_over | runs_under | unclear
 
 pub data Reading { here: DepositId, across: DepositId, lie: Lie }

@@ -6,7 +6,9 @@ import ./look { heading }
 const job =
   "Work out which deposit lies over which, and record it before you dig the evidence away. "
     + "Follow edges to find the latest deposit, record what it lies on, bag its finds and take it off. "
-    + "Then do the next. The letters only say what you found first."
+    + "Then do the next. The letters only say what you found first. "
+    + "An edge shows an order only where one deposit rests directly on the other, "
+    + "so two deposits may have an order that their edge doesn't show."
 
 const keys: List<(Text, Text)> = [
   ("arrows, hjkl", "Walk. You are the @."),
@@ -25,7 +27,7 @@ const advice = "Your trowel stops at a find, but the next stroke throws it out. 
   + "you won't be marked on it."
 
 pub fn show() {
-  ui.scroll("help", () => ui.column(gap: 1, padding: (1, 1), () => {
+  ui.scroll("help", () => ui.column(gap: 1, padding: (1, 0), () => {
     ui.text(job)
     ui.column(() => {
       for (key, action) in keys {

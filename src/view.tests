@@ -114,7 +114,7 @@ test "on the smallest screen, a long message still says what she threw away" {
 // From here on: A is the soil, B the clay, C the brick and D the ash.
 test "following an edge says how the deposits lie" {
   expect screen_after("e").contains("fills the trench")
-  expect screen_after("xe").contains("C (brick floor) meets B (clay floor), and neither")
+  expect screen_after("xe").contains("C (brick floor) meets B (clay floor), but you can't tell")
   expect screen_after("xhhhhhhhhke")
     .contains("B (clay floor) dips and runs on beneath D (grey ash)")
   expect screen_after("xhhhhhhhhkkkee").contains("D (grey ash) thins out and peels away from B")
@@ -290,6 +290,13 @@ test "the help fits on the screen, and digs nothing" {
   var state = App.new(1)
   expect screen_of(edit state, "?", (80, 22)).contains("you won't be marked on it.")
   expect screen_after("?x \x1b") == screen_after("")
+}
+
+test "the help says what an edge can't show" {
+  var state = App.new(1)
+  page = screen_of(edit state, "?", (80, 22)).words().list().join(" ")
+  expect page.contains("An edge shows an order only where one deposit rests directly on the other")
+  expect page.contains("two deposits may have an order that their edge doesn't show.")
 }
 
 // The small site's surface over a different past: the brick is older than the clay, the years are
