@@ -492,6 +492,19 @@ test "the tallest, widest and busiest diagrams can be read whole on the smallest
   expect_both_diagrams(state, in_review, records)
 }
 
+test "a wide diagram doesn't hide the notebook's dates" {
+  var state = App.new(27)
+  records = tiers("A BCDEFGHIJKLMN")
+  keys = records.map(record => "r{record.upper}{record.lower}").join("")
+  page = scrolled_page(edit state, "xfb{keys}d", 19)
+  expect diagram_under(page, notebook_title) == Set.of(records)
+  expect page.contains("Not before") and page.contains("A '. garden soil          1713")
+  for deposit in state.dig.seen.deposits[1..] {
+    material = state.dig.material(deposit)
+    expect page.contains("{state.letter(deposit)} {material.texture} {material.title.pad_end(25)}")
+  }
+}
+
 test "beside the trench, her diagram is shown whole or not at all" {
   records = tiers("A BCDEFGHIJK")
   var state = with_records(records)
