@@ -365,12 +365,12 @@ test "a diagram that's too wide to share the screen gets the ground's below it" 
 // Site 2 has as many deposits as any site can.
 const all_letters = "ABCDEFGHIJKLMNO".char_list()
 
-// Site 2, dug down to the gravel so that every deposit has its letter.
+// Site 2, dug down to the gravel so that every deposit has its letter, with every find bagged.
 fn with_records(records: [Line]) -> App {
   var dig = Dig.new(history.invent(2))
   for square in all_squares {
     dig.walk_to(square)
-    while dig.scrape() is not :at_bottom {}
+    while dig.scrape() is not :at_bottom { _ = dig.bag_find() }
   }
 
   var state = App.of(2, dig)
@@ -421,6 +421,18 @@ fn expect_both_diagrams(state: App, screen: Str, records: [Line]) {
   expect diagram_under(screen, grounds_title) == without_shortcuts(contacts)
 }
 
+// The page has the heading, and a whole row for each deposit, with its year if it has one.
+fn expect_every_date(state: App, page: Str) {
+  expect page.contains("Not before")
+  rows = page.lines().map(row => row.pad_end(row.char_count() + 30))
+  for deposit in state.dig.seen.deposits {
+    material = state.dig.material(deposit)
+    year = state.dig.earliest_year(deposit).map(earliest => "{earliest}") else "    "
+    entry = "{state.letter(deposit)} {material.texture} {material.title.pad_end(21)}{year}"
+    expect rows.any(row => row.contains(entry))
+  }
+}
+
 test "each diagram on the screen reads back as its order, with 15 deposits" (seed: u32) {
   set_time_limit(180s)
   var letters = copy all_letters, rng = random.new(seed)
@@ -447,14 +459,15 @@ test "each diagram on the screen reads back as its order, with 15 deposits" (see
   expect diagram_under(beside_trench, notebook_title) == without_shortcuts(records)
   in_notebook = screen_of(edit state, "d", (80, 120))
   expect diagram_under(in_notebook, notebook_title) == without_shortcuts(records)
+  expect_every_date(state, in_notebook)
   in_review = screen_of(edit state, to_diagrams, (rng.between(80, 100), 120))
   expect_both_diagrams(state, in_review, records)
 }
 
-// The page that `keys` open on the smallest screen, as she'd see it by pressing Down
+// The page that `keys` open on the shortest screen, as she'd see it by pressing Down
 // to its end. The part that scrolls ends above row `bottom`.
-fn scrolled_page(edit state: App, keys: Str, bottom: Size) -> Text {
-  var session = ui.Session.new((80, 22))
+fn scrolled_page(edit state: App, keys: Str, bottom: Size, columns: Int = 80) -> Text {
+  var session = ui.Session.new((columns, 22))
   var screen = frame_after(edit session, edit state, keys).text()
   var page = screen.lines()[..bottom].join("\n")
   loop {
@@ -487,7 +500,9 @@ test "the tallest, widest and busiest diagrams can be read whole on the smallest
     )
   )
   var state = with_records(records)
-  expect diagram_under(scrolled_page(edit state, "d", 19), notebook_title) == Set.of(records)
+  in_notebook = scrolled_page(edit state, "d", 19)
+  expect diagram_under(in_notebook, notebook_title) == Set.of(records)
+  expect_every_date(state, in_notebook)
   in_review = scrolled_page(edit state, to_diagrams, 21)
   expect_both_diagrams(state, in_review, records)
 }
@@ -503,6 +518,25 @@ test "a wide diagram doesn't hide the notebook's dates" {
     material = state.dig.material(deposit)
     expect page.contains("{state.letter(deposit)} {material.texture} {material.title.pad_end(25)}")
   }
+}
+
+test "the notebook has every date and the whole diagram, at any width of either" {
+  set_time_limit(180s)
+  boxes = each(1..all_letters.size)
+  records = all_letters[1..boxes + 1].map(lower => Line { upper: 'A', lower })
+  var state = with_records(records)
+  state.page = :notebook
+  for columns in min_columns..=wide_columns {
+    page = scrolled_page(edit state, "", 19, columns)
+    expect diagram_under(page, notebook_title) == Set.of(records)
+    expect_every_date(state, page)
+  }
+}
+
+test "the longest message leaves room for every date" {
+  var state = with_records(tiers("A B C D E F G H I J K L M N O"))
+  screen = screen_of(edit state, "droa", (80, 22))
+  expect_every_date(state, screen)
 }
 
 test "beside the trench, her diagram is shown whole or not at all" {
