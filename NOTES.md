@@ -1,7 +1,7 @@
 # Notes
 
 ## Open questions
-- **Should the notebook always show "Not before"?** At 80 columns, a diagram that's 12 or more boxes wide cuts those dates off. Recording the soil over all that it covered can make one. The dates still show beside the trench.
+None.
 
 ## Rules that must always hold
 1. No deposit contains a coin made after it was laid down.
@@ -12,6 +12,7 @@
 6. My diagram shows the order that I recorded, and no other.
 7. Until the review, the screen gives away nothing that I haven't uncovered.
 8. An edge never tells me that two deposits have no order, and gives away nothing that's buried.
+9. I can read every date in my notebook, however wide my diagram is.
 
 ## Other rules
 - The ground reveals that one deposit lies directly on another in some square, and whatever follows from a chain of such contacts. Coins give no order, since an old coin can be dropped at any later time.
@@ -28,6 +29,7 @@
 - A record needs no evidence, and isn't judged before the review. It can be made after the evidence is gone.
 - A diagram leaves out a record that others imply, but the record is kept, and is marked.
 - A diagram that's too wide for its panel beside the trench isn't drawn there. The panel says to press `d`, and still lists her records.
+- In the notebook, the deposits and their dates are listed beside the diagram if they fit there whole. Otherwise they're under it, and scroll with it.
 - "Not before" is the latest coin that she has bagged from a deposit, or from any that her own diagram puts beneath it.
 - A link is missed if it's a line of the ground's diagram and her records don't imply it, whether or not she dug that far.
 - A contact was dug away unrecorded if no square of it is left and her records don't imply its order.

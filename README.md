@@ -17,7 +17,7 @@ It needs a terminal of at least 80 by 22. From 120 columns on, your diagram grow
 | `f`, `b` | Go to the nearest uncovered find, and bag it |
 | `r` and two letters | Record that the first deposit lies over the second |
 | `u` and two letters | Erase that record |
-| `d` | Show your diagram, records and finds |
+| `d` | Show your diagram, dates, records and finds |
 | `v` | End the dig and see the review. Left and Right turn its pages |
 | `n` | From the review, start on a new site |
 | `?`, `q` | Help, and quit |
@@ -46,6 +46,7 @@ The proofs cover calls that return. They don't rule out a panic.
 No proof reaches the keys or the screen.
 - That the screen gives away nothing that's still buried. Generated digs are typed again on a twin site, which has what was uncovered, but other years, another order of events, and other deposits and finds below. Text and colors have to match after every move (src/buried.tests).
 - That the diagrams are drawn truly. They're read back, line by line, from beside the trench, the notebook and the review, with 15 deposits, which is the most that a site has. The tallest and widest are read by scrolling at 80 by 22 (src/view.tests).
+- That the notebook has "Not before" and each deposit's letter, name and year, with a diagram of any width, from 80 to 120 columns (src/view.tests).
 - That the screen shows the dates (src/view.tests), and the marks and the map of each loss (src/review_view.tests), as they were worked out.
 - That a message is shown whole at 80 by 22, and that no key but Ctrl-C ends the dig or leaves the review without asking (src/view.tests).
 - What a scrape says, the real history and the section, on a hand-made site.

@@ -1,11 +1,10 @@
 // What the screen shows, and what each key does.
 import extra/term_ui as ui
-import extra/tui { Key, Run, Style }
+import extra/tui { Key, Style }
 import ./app { App, Prompt, Tone, random_site }
 import ./help
-import ./look { faint, heading, key_line }
+import ./look { heading, key_line }
 import ./notebook
-import ./order { DepositId }
 import ./plan
 import ./review_view
 import ./square { Direction }
@@ -41,7 +40,7 @@ pub fn show(edit app: App) {
 
     match app.page {
       :trench => trench_page(edit app, columns)
-      :notebook => notebook_page(edit app)
+      :notebook => notebook_page(edit app, columns)
       :help => return help_page(edit app)
     }
 
@@ -97,13 +96,8 @@ fn trench_key_lines() {
   })
 }
 
-fn notebook_page(edit app: App) {
-  ui.row(height: :fill, gap: 1, () => {
-    width = max(notebook.width_needed(app), plan.columns + 2)
-    notebook.show(app, width, takes_focus: true)
-    deposit_list(app)
-  })
-
+fn notebook_page(edit app: App, columns: Size) {
+  notebook.page(app, columns)
   message_line(app)
   key_line([
     ("arrows", "scroll"),
@@ -205,24 +199,10 @@ fn trench(app: App) {
       ui.canvas((edit frame) => plan.draw(edit frame, app.dig, traced))
     })
 
-    deposit_list(app)
+    notebook.deposit_list(app)
   })
 
   underfoot = "You're on {app.name(app.dig.top(app.dig.position))}"
   waiting = app.dig.showing_find(app.dig.position).map(find => ", by {words.describe(find)}")
   ui.label("{underfoot}{waiting else ""}.", style: heading)
-}
-
-fn deposit_list(app: App) {
-  ui.column(width: :fill, () => {
-    ui.label("  Deposit             Not before", style: faint)
-    for deposit in app.dig.seen.deposits { ui.styled_text(deposit_row(app, deposit), wraps: false) }
-  })
-}
-
-fn deposit_row(app: App, deposit: DepositId) -> List<Run> {
-  marker = if deposit == app.dig.top(app.dig.position) { "@ " } else { "  " }
-  year = app.dig.earliest_year(deposit).map(earliest => "{earliest}") else ""
-  entry = look.legend_entry(app.letter(deposit), app.dig.material(deposit))
-  [Run { text: marker, style: heading }] + entry + [Run { text: "    {year}" }]
 }

@@ -520,6 +520,40 @@ test "a wide diagram doesn't hide the notebook's dates" {
   }
 }
 
+test "beside a narrow diagram, the dates need no scrolling" {
+  var state = App.new(27)
+  expect screen_of(edit state, "xfbrabd", (80, 22)) == """
+    Digging the Tavern Floor · site 27
+    ╭ Sequence diagram, latest at the top ───────╮   Deposit             Not before
+    │[A]                                         │ @ A '. garden soil          1713
+    │ │                                          │   B == mortar floor
+    │[B]                                         │   C ## stone wall
+    │                                            │   D __ chalk floor
+    │Records                                     │   E %% cinders
+    │A lies over B                               │   F :: grey ash
+    │Not placed yet: C, D, E, F, G, H, I, J, K,  │   G )) oyster pit
+    │L, M and N                                  │   H ^^ bottle pit
+    │                                            │   I .  river gravel
+    │Finds                                       │   J xx burnt thatch
+    │A: a shilling of Anne, dated 1713           │   K ┼─ flagstone floor
+    │                                            │   L // tile patch
+    │                                            │   M ,  dumped loam
+    │                                            │   N oo cobble patch
+    │                                            │
+    │                                            │
+    │                                            │
+    ╰────────────────────────────────────────────╯
+    Recorded: A (garden soil) lies over B (mortar floor).
+    arrows scroll  r record  u erase  d trench  v review  q quit
+    """
+}
+
+test "the dates stay beside the diagram for as long as they fit" {
+  (lower, columns) = each(("BCDEFGHIJKL", 80), ("BCDEFGHIJKLM", 83), ("BCDEFGHIJKLMNO", 91))
+  var state = with_records(tiers("A {lower}"))
+  expect screen_of(edit state, "d", (columns, 22)).lines()[1].ends_with("Not before")
+}
+
 test "the notebook has every date and the whole diagram, at any width of either" {
   set_time_limit(180s)
   boxes = each(1..all_letters.size)
