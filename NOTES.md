@@ -13,6 +13,7 @@ None.
 7. Until the review, the screen gives away nothing that I haven't uncovered.
 8. An edge never tells me that two deposits have no order, and gives away nothing that's buried.
 9. I can read every date in my notebook, however wide my diagram is.
+10. I never lose a find that I wasn't shown first.
 
 ## Other rules
 - The ground reveals that one deposit lies directly on another in some square, and whatever follows from a chain of such contacts. Coins give no order, since an old coin can be dropped at any later time.

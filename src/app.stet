@@ -36,6 +36,9 @@ pub type App {
   // The review that she's shown is that of her dig as it stands.
   claim if @review is some(shown) { shown == Review.of(@dig) }
 
+  // No command loses a find that wasn't already in view.
+  claim every method { @dig.has_lost_no_unseen_find(old @dig) }
+
 const welcome = "A tavern lies under this garden. Press ? to learn the job, or x to strip the soil."
 
 // A number that's short enough to pass on to a classmate.

@@ -45,6 +45,20 @@ pub type Dig {
     every earlier in 0..later { @bag[earlier].place != @bag[later].place }
   }
 
+  // The trowel hasn't touched a find that's still covered.
+  claim every place in @struck { place.level >= @levels[place.square.index()] }
+
+// Whether each find that's gone since `before` was by then in her bag, or in view on the surface.
+pub spec fn Dig.has_lost_no_unseen_find(self, before: Dig) -> Bool {
+  every square: Square {
+    every level in @level(square) + 1..before.level(square) + 1 {
+      before.site.column(square)[level].find is none
+        or before.is_bagged(Place { square, level })
+        or (level == before.level(square) and before.showing_find(square) is not none)
+    }
+  }
+}
+
 // Whether the site had that find, in that deposit and at that place.
 pub spec fn was_buried(site: Site, found: Found) -> Bool {
   column = site.column(found.place.square)
@@ -191,11 +205,19 @@ spec fn Dig.has_only_lost(self, before: Dig, deposit: DepositId) -> Bool {
 // turns up.
 pub fn Dig.strip(edit self) -> Stripped {
   claim @has_only_lost(old self, (old self).top(old @position))
+  claim @has_lost_no_unseen_find(old self)
 
   deposit = @top(@position)
   var stripped = Stripped {}
-  for square in all_squares {
+  proof square.every_square_is_listed()
+  for done, square in all_squares {
+    invariant @has_lost_no_unseen_find(old self)
+    invariant every place in @struck { (old @struck).has(place) or place.square.index() < done }
+
     while @top(square) == deposit {
+      invariant @has_lost_no_unseen_find(old self)
+      invariant every place in @struck { (old @struck).has(place) or place.square.index() < done }
+
       match @scrape_at(square) {
         :at_bottom => break
         :struck(_) => {

@@ -2,7 +2,7 @@
 import graph
 import random
 import ./chart { Line }
-import ./dig { Dig }
+import ./dig { Dig, Place }
 import ./history { SiteNumber }
 import ./keyboard { frame_after }
 import ./material { Material }
@@ -99,6 +99,33 @@ test "a coin dates nothing unless it's bagged" {
 test "she's told when she throws a find away" {
   expect screen_after("xh  ").contains("spoil heap")
   expect screen_after("xhxx").contains("You throw out 1 unbagged find!")
+}
+
+test "stripping stops at every find that it uncovers" {
+  expect told_after(4, "x")
+    == "You take 1,407 buckets of A (garden soil) away. New: B, C, D, E, F, G, H, I, J and K. "
+      + "You stop at 2 finds: f goes there, and b bags it."
+}
+
+test "each uncovered find is drawn, and no key loses any other" (number: SiteNumber, seed: u32) {
+  set_time_limit(180s)
+  var state = App.new(number), session = ui.Session.new((80, 22)), rng = random.new(seed)
+  for _ in 0..40 {
+    before = copy state.dig
+    key = rng.choice("xxx  ffbehjkl".char_list()) else panic("there are keys to choose from")
+    rows = frame_after(edit session, edit state, "{key}").text().lines().map(row => row.char_list())
+    for square in all_squares {
+      if state.dig.showing_find(square) is some(find) {
+        expect "{rows[2 + square.y][2 + 2 * square.x]}" == plan.symbol(find)
+      }
+
+      for level in state.dig.level(square) + 1..=before.level(square) {
+        if before.site.column(square)[level].find is none { continue }
+        was_shown = level == before.level(square) and before.showing_find(square) is not none
+        expect was_shown or before.is_bagged(Place { square, level })
+      }
+    }
+  }
 }
 
 test "on the smallest screen, a long message still says what she threw away" {
