@@ -201,22 +201,45 @@ spec fn Dig.has_only_lost(self, before: Dig, deposit: DepositId) -> Bool {
     }
 }
 
+// Whether the square shows a find that it didn't show `before`.
+spec fn Dig.has_uncovered_find(self, before: Dig, square: Square) -> Bool {
+  @showing_find(square) is not none
+    and (@level(square) < before.level(square) or before.showing_find(square) is none)
+}
+
+// Whether the deposit is gone from the square, unless it's the natural gravel or a find turned up.
+spec fn Dig.has_cleared(self, before: Dig, deposit: DepositId, square: Square) -> Bool {
+  @top(square) != deposit or @level(square) == 0 or @has_uncovered_find(before, square)
+}
+
+// What holds partway through stripping, once the first `done` squares are finished.
+spec fn Dig.is_stripped_up_to(self, before: Dig, deposit: DepositId, done: Int) -> Bool {
+  @has_only_lost(before, deposit)
+    and @has_lost_no_unseen_find(before)
+    and @struck.has_all(before.struck)
+    and (every place in @struck { before.struck.has(place) or place.square.index() < done })
+    and every square: Square {
+      square.index() >= done or @has_cleared(before, deposit, square)
+    }
+}
+
 // Scrapes away all that's showing of the deposit underfoot, stopping in any square where a find
 // turns up.
 pub fn Dig.strip(edit self) -> Stripped {
   claim @has_only_lost(old self, (old self).top(old @position))
   claim @has_lost_no_unseen_find(old self)
+  claim every square: Square {
+    @has_cleared(old self, (old self).top(old @position), square)
+  }
 
   deposit = @top(@position)
   var stripped = Stripped {}
   proof square.every_square_is_listed()
   for done, square in all_squares {
-    invariant @has_lost_no_unseen_find(old self)
-    invariant every place in @struck { (old @struck).has(place) or place.square.index() < done }
+    invariant @is_stripped_up_to(old self, deposit, done)
 
     while @top(square) == deposit {
-      invariant @has_lost_no_unseen_find(old self)
-      invariant every place in @struck { (old @struck).has(place) or place.square.index() < done }
+      invariant @is_stripped_up_to(old self, deposit, done)
 
       match @scrape_at(square) {
         :at_bottom => break

@@ -84,3 +84,21 @@ test "she has seen just the deposits that she has dug down to" (
   expect Set.of(dig.seen.deposits) == Set.of(reached)
     and Set.of(dig.seen.deposits).size == dig.seen.deposits.size
 }
+
+test "stripping counts what it took, what it stopped at and what it threw out" (
+  number: SiteNumber,
+  actions: Actions,
+) {
+  set_time_limit(180s)
+  var dig = Dig.new(history.invent(number))
+  for action in actions { samples.act(edit dig, action) }
+  for _ in 0..3 {
+    before = copy dig
+    stripped = dig.strip()
+    worked = all_squares.filter(square => before.top(square) == before.top(before.position))
+    expect stripped.spits == all_squares.sum(square => before.level(square) - dig.level(square))
+    expect stripped.struck == worked.count(square => dig.showing_find(square) is not none)
+    expect stripped.spoiled == worked.count(square => before.showing_find(square) is not none)
+    dig.walk_to(dig.nearest_find() else dig.position)
+  }
+}

@@ -101,6 +101,12 @@ test "she's told when she throws a find away" {
   expect screen_after("xhxx").contains("You throw out 1 unbagged find!")
 }
 
+test "stripping takes all that shows of the deposit, however thick it is" {
+  expect told_after(2, "x").starts_with(
+    "You take 1,356 buckets of A (garden soil) away. New: B, C, D, E, F, G, H, I, J, K, L and M."
+  )
+}
+
 test "stripping stops at every find that it uncovers" {
   expect told_after(4, "x")
     == "You take 1,407 buckets of A (garden soil) away. New: B, C, D, E, F, G, H, I, J and K. "
