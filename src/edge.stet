@@ -31,11 +31,38 @@ spec fn still_touch(dig: Dig, link: Link) -> Bool {
   link.upper > link.lower and any square: Square { survives_in(dig, link, square) }
 }
 
+// Whether a reading names the deposits on the two sides of this edge, and gives an order just when
+// one rests directly on the other in its own square.
+spec fn is_reading_of(dig: Dig, edge: Edge, reading: Reading) -> Bool {
+  beyond = edge.square.next(edge.side) else return false
+  (here, across) = (dig.top(edge.square), dig.top(beyond))
+  reading.here == here
+    and reading.across == across
+    and (reading.lie is :laps_over)
+      == survives_in(dig, Link { upper: here, lower: across }, edge.square)
+    and (reading.lie is :runs_under)
+      == survives_in(dig, Link { upper: across, lower: here }, beyond)
+}
+
+spec fn meets_nothing(dig: Dig, deposit: DepositId) -> Bool {
+  every edge: Edge {
+    if dig.top(edge.square) == deposit and edge.square.next(edge.side) is some(beyond) {
+      dig.top(beyond) == deposit
+    }
+  }
+}
+
 // Follows the edge of the deposit underfoot clockwise, for as long as it reads the same. It goes on
 // from `previous` if there's one, and otherwise starts at the nearest edge. Returns none if the
 // deposit fills the trench.
 pub fn follow(dig: Dig, previous: Edge?) -> Stretch? {
   claim if result is some(stretch) { is_true(dig, stretch.reading) }
+  claim if result is some(stretch) {
+    every edge in stretch.edges { is_reading_of(dig, edge, stretch.reading) }
+  }
+
+  // She's refused only if the deposit underfoot meets no other.
+  claim if result is none { meets_nothing(dig, dig.top(dig.position)) }
 
   ahead = if previous is some(last) {
     lap = outline(dig, last)
@@ -52,6 +79,7 @@ pub fn follow(dig: Dig, previous: Edge?) -> Stretch? {
 // The trowel's tip lifts the lip of each deposit, and so reaches only what's directly beneath it.
 fn read_edge(dig: Dig, edge: Edge) -> Reading {
   claim is_true(dig, result)
+  claim is_reading_of(dig, edge, result)
 
   beyond = edge.square.next(edge.side) else panic("an edge has a square on both sides")
   (here, across) = (dig.top(edge.square), dig.top(beyond))
@@ -68,7 +96,9 @@ fn read_edge(dig: Dig, edge: Edge) -> Reading {
 
 // The contact at the bottom of the deposit that's showing in a square.
 fn underside(dig: Dig, square: Square) -> Link? {
-  claim if result is some(contact) { survives_in(dig, contact, square) }
+  claim every link: Link {
+    (result == link) == (link.upper == dig.top(square) and survives_in(dig, link, square))
+  }
 
   for level in reverse 0..dig.level(square) + 1 {
     if contact_below(dig.site.column(square), level) is some(link) { return link }
@@ -78,8 +108,20 @@ fn underside(dig: Dig, square: Square) -> Link? {
 }
 
 fn nearest_edge(dig: Dig) -> Edge? {
+  claim if result is none { meets_nothing(dig, dig.top(dig.position)) }
+
+  proof square.every_square_is_listed()
   patch = all_squares.filter(square => dig.top(square) == dig.top(dig.position))
   sides = patch.flat_map(square => Direction.all.map(side => Edge { square, side }))
+  prove every edge: Edge {
+    if dig.top(edge.square) == dig.top(dig.position) { sides.has(edge) }
+  } by {
+    prove all_squares[edge.square.index()] == edge.square
+    prove patch.has(edge.square)
+    prove Direction.all.has(edge.side)
+    prove Direction.all.map(side => Edge { square: edge.square, side }).has(edge)
+  }
+
   sides
     .filter(edge => has_neighbor(dig, edge))
     .min_by(edge => edge.square.distance_to(dig.position))

@@ -165,6 +165,11 @@ test "an edge with a third deposit between its two doesn't deny their order" {
     == "Along this edge, B (brick floor) meets A (garden soil), but you can't tell from here which is later."
 }
 
+test "a thick deposit's edge shows what it rests on" {
+  expect told_after(2, "    he")
+    == "Along this edge, A (garden soil) thins out and peels away from B (brick floor)."
+}
+
 test "an edge that she has dug away isn't followed any further" {
   expect screen_after("xe e").contains("E (river gravel) dips and runs on beneath")
 }
