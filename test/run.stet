@@ -23,6 +23,14 @@ fn type_keys(terminal: net.Conn, edit screen: tui.Pane, keys: Str) {
   wait_for(terminal, edit screen, "Trench")
 }
 
+// With A over every other deposit, the diagram is as wide as one can be.
+fn read_widest_notebook(terminal: net.Conn, edit screen: tui.Pane) {
+  terminal.add("d".bytes)
+  wait_for(terminal, edit screen, "[M] [N] [O]")
+  wait_for(terminal, edit screen, "Not before")
+  type_keys(terminal, edit screen, "d")
+}
+
 fn main() {
   program = settings.program("PROGRAM") else panic("PROGRAM isn't set")
   options = exec.Start {
@@ -48,6 +56,7 @@ fn main() {
   letters = "abcdefghijklmno".char_list()
   for i, upper in letters {
     type_keys(terminal, edit screen, letters[i + 1..].map(lower => "r{upper}{lower}").join(""))
+    if i == 0 { read_widest_notebook(terminal, edit screen) }
   }
 
   terminal.add("roa".bytes)
