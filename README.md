@@ -38,8 +38,8 @@ A pit's side gives no order. Only what its fill rests on does. So on about one s
 - **A diagram's lines** (src/order.stet). The links that are chosen for drawing give exactly the order that you recorded, or that the ground shows, and none is a shortcut past another deposit. Lettering and drawing them is only tested.
 - **"Not before"** (src/dig.stet) is the date of the latest coin that you've bagged from a deposit, or from any that your records now put beneath it. If your records are true, it's never later than the deposit. Showing it is only tested.
 - **Digging** (src/dig.stet). A deposit has a letter just when you've dug down to it. Each find in your bag came from the deposit on its label, and is bagged once. Stripping takes nothing but the deposit underfoot, and takes all that shows of it, except for the natural gravel and the squares where it has just uncovered a find. The counts that it reports are only tested.
-- **Finds** (src/dig.stet, src/app.stet). No command throws out a find unless it was already uncovered, so stripping stops at every find that it uncovers. That an uncovered find is drawn, and that a key gives just one command, are only tested.
-- **Edges** (src/edge.stet). All along the edge that you follow, it's read as one deposit lying on the other just when it rests directly on it at that very edge, however thick it is. You always get an edge if the deposit underfoot meets another. Which edge you walk along, and the words, are only tested (src/app.tests).
+- **Finds** (src/dig.stet, src/app.stet). No command throws out a find unless it was already uncovered, so stripping stops at every find that it uncovers. That an uncovered find is drawn, and that no single key both uncovers a find and loses it, are only tested.
+- **Edges** (src/edge.stet). An edge shows an order just when one of its deposits rests directly on the other at that very edge, however thick the upper one is. That holds all along the stretch that you follow. You always get an edge if the deposit underfoot meets another. Which edge you walk along, and the words, are only tested.
 
 The proofs cover calls that return. They don't rule out a panic.
 
