@@ -8,12 +8,14 @@ None.
 2. A record that would make my sequence circular is refused, and no other record is.
 3. I'm never marked wrong about an order that the ground couldn't reveal, whether I recorded it or left it out.
 4. The ground never lies to me: what lies on top was laid down later.
-5. The review shows all the evidence that I dug away unrecorded, and blames me for nothing else.
+5. The review shows all the evidence that I dug away unrecorded, and blames me for no other loss.
 6. My diagram shows the order that I recorded, and no other.
-7. Until the review, the screen gives away nothing that I haven't uncovered.
+7. Until the review, the screen gives away nothing that I haven't uncovered, and no verdict on a strip.
 8. An edge never tells me that two deposits have no order, and gives away nothing that's buried.
 9. I can read every date in my notebook, however wide my diagram is.
 10. I never lose a find that I wasn't shown first.
+11. I'm told that I stripped too soon just when an edge could have warned me at that moment.
+12. Nothing that I dig, record or erase later changes the verdict on a strip, or its picture.
 
 ## Other rules
 - The ground reveals that one deposit lies directly on another in some square, and whatever follows from a chain of such contacts. Coins give no order, since an old coin can be dropped at any later time.
@@ -26,7 +28,13 @@ None.
 - An edge shows an order just when one of its deposits rests directly on the other at that very edge, however thick the upper one is. Any other edge says "you can't tell from here which is later", whether the two only meet or have a third between them.
 - The first stroke at a find uncovers it. The next, by scraping or stripping, throws it out unless it's been bagged.
 - Stripping names the deposits that are new, but not what the stripped one lay on.
-- The natural gravel can't be dug.
+- The natural gravel can't be dug. There `x` isn't a strip, so it's never judged and never asks.
+- A strip is judged by the ground just before it, whatever she has recorded or looked at. It's too soon if any edge of any patch of the deposit would have shown another lying on it, even a square that was left at a find. Otherwise it's not marked if some of the deposit was still buried, and in turn if none was.
+- A strip that only uncovers a find, and takes nothing, is judged like any other. A scrape is never judged.
+- Strips of one deposit with no other strip between them are one entry in Digging, whatever else she did in between. It stands for the first of them with the worst verdict: too soon, then not marked, then in turn.
+- An entry's trench has the letters and uncovered finds of that moment, but no `@`. Nothing hides a `!!` or a `??`.
+- Marks counts a deposit once, however often it was stripped too soon.
+- `x` asks first, every time, if her diagram puts a deposit that still shows over the one underfoot, directly or by a chain. It goes by her records, true or false, and has no bearing on the verdict. `y` strips, and any other key only closes the question, though Ctrl-C and the terminal's other control keys still work.
 - A record needs no evidence, and isn't judged before the review. It can be made after the evidence is gone.
 - A diagram leaves out a record that others imply, but the record is kept, and is marked.
 - A diagram that's too wide for its panel beside the trench isn't drawn there. The panel says to press `d`, and still lists her records.
