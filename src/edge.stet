@@ -16,6 +16,9 @@ pub data Reading { here: DepositId, across: DepositId, lie: Lie }
 // A length of edge that reads the same all along. She ends up at the last of its edges.
 pub data Stretch { edges: List<Edge>, reading: Reading } where not edges.is_empty()
 
+// A square of the deposit underfoot, at whose edge `upper` can be seen to lie on it.
+pub data Overlap { square: Square, upper: DepositId }
+
 pub fn Stretch.end(self) -> Edge { @edges[@edges.size - 1] }
 
 // Whether the order that a reading gives, if any, is a real contact.
@@ -76,6 +79,15 @@ pub fn follow(dig: Dig, previous: Edge?) -> Stretch? {
   Stretch { edges: ahead[..length], reading }
 }
 
+// All that would show on the deposit underfoot, if she followed every edge of every patch of it.
+pub fn overlaps(dig: Dig) -> List<Overlap> {
+  all_edges(dig).filter_map(edge => {
+    reading = read_edge(dig, edge)
+    if reading.lie is not :runs_under { return none }
+    Overlap { square: edge.square, upper: reading.across }
+  })
+}
+
 // The trowel's tip lifts the lip of each deposit, and so reaches only what's directly beneath it.
 fn read_edge(dig: Dig, edge: Edge) -> Reading {
   claim is_true(dig, result)
@@ -110,6 +122,11 @@ fn underside(dig: Dig, square: Square) -> Link? {
 fn nearest_edge(dig: Dig) -> Edge? {
   claim if result is none { meets_nothing(dig, dig.top(dig.position)) }
 
+  all_edges(dig).min_by(edge => edge.square.distance_to(dig.position))
+}
+
+// Each edge of each patch of the deposit underfoot.
+fn all_edges(dig: Dig) -> List<Edge> {
   proof square.every_square_is_listed()
   patch = all_squares.filter(square => dig.top(square) == dig.top(dig.position))
   sides = patch.flat_map(square => Direction.all.map(side => Edge { square, side }))
@@ -122,9 +139,7 @@ fn nearest_edge(dig: Dig) -> Edge? {
     prove Direction.all.map(side => Edge { square: edge.square, side }).has(edge)
   }
 
-  sides
-    .filter(edge => has_neighbor(dig, edge))
-    .min_by(edge => edge.square.distance_to(dig.position))
+  sides.filter(edge => has_neighbor(dig, edge))
 }
 
 fn has_neighbor(dig: Dig, edge: Edge) -> Bool {
