@@ -24,6 +24,8 @@ pub type Page = trench | notebook | help
 pub type App {
   pub readonly number: SiteNumber,
   pub readonly dig: Dig,
+  // Her dig as it stood just before each strip. Nothing is judged until the review.
+  pub readonly before_strips: List<Frozen<Dig>> = [],
   pub readonly message: Message,
   pub page: Page = :trench,
   pub prompt: Prompt? = none,
@@ -34,7 +36,7 @@ pub type App {
   pub bookmark: Bookmark = Bookmark {},
 }
   // The review that she's shown is that of her dig as it stands.
-  claim if @review is some(shown) { shown == Review.of(@dig) }
+  claim if @review is some(shown) { shown == Review.of(@dig, @before_strips) }
 
   // No command loses a find that wasn't already in view.
   claim every method { @dig.has_lost_no_unseen_find(old @dig) }
@@ -98,6 +100,7 @@ pub fn App.strip(edit self) {
 
   @stretch = none
   (deposit, known) = (@dig.top(@dig.position), @dig.seen.deposits.size)
+  @before_strips.push(Frozen.of(@dig))
   stripped = @dig.strip()
   @say("You take {stripped.spits.with_noun("bucket", "buckets")} of {@name(deposit)} away.")
   uncovered = @dig.seen.deposits[known..].map(new => "{@letter(new)}")
@@ -209,7 +212,7 @@ fn App.erase(edit self, link: Link) {
 
 pub fn App.finish(edit self) {
   @prompt = none
-  @review = Review.of(@dig)
+  @review = Review.of(@dig, @before_strips)
 }
 
 fn App.say_natural(edit self) {

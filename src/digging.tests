@@ -100,3 +100,31 @@ test "a verdict agrees with someone who followed every edge, and then dug every 
     :in_turn => expect warnings.is_empty() and buried.is_empty()
   }
 }
+
+test "a run of strips is one entry, the first with the worst verdict" (choices: List<(Bool, u8)>) {
+  before = Frozen.of(Dig.new(small_site()))
+
+  // The square tells apart two strips that are otherwise alike.
+  strips = List.filled_by(choices.size, i => {
+    (is_ash, choice) = choices[i]
+    square = all_squares[i % all_squares.size]
+    timings: List<Timing> = [
+      :in_turn,
+      :not_marked([square]),
+      :too_soon([Overlap { square, upper: soil }]),
+    ]
+    Strip { before, deposit: if is_ash { ash } else { samples.clay }, timing: timings[choice % 3] }
+  })
+
+  var expected = List<Strip>()
+  for i, strip in strips {
+    if i == 0 or strips[i - 1].deposit != strip.deposit { expected.push(strip) }
+    edit entry = expected[expected.size - 1]
+    if (entry.timing, strip.timing) is (:in_turn, _) | (:not_marked(_), :too_soon(_)) {
+      entry = strip
+    }
+  }
+
+  expect entries(strips).map(one => (one.deposit, one.timing))
+    == expected.map(one => (one.deposit, one.timing))
+}

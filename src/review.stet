@@ -1,8 +1,9 @@
 // What the supervisor has to say about a finished dig.
 import ./dig { Dig, Found, Place, survives_in, was_buried }
+import ./digging { Strip }
 import ./lettering { Lettering }
 import ./marking { Mark }
-import ./order { Link, leads_down }
+import ./order { DepositId, Link, leads_down }
 import ./site { contact_below, is_contact }
 import ./square { Square, all_squares }
 
@@ -16,6 +17,9 @@ pub data Review {
   missed: List<Link>,
   lost_contacts: List<LostContact>,
   lost_finds: List<Found>,
+  // The strips that the page on her digging lists.
+  entries: List<Strip>,
+  too_soon: Set<DepositId>,
   // Her letters, and then more for the deposits that she never saw.
   lettering: Lettering,
 }
@@ -50,7 +54,7 @@ spec fn is_lost_find(dig: Dig, found: Found) -> Bool {
     and not dig.bag.has(found)
 }
 
-pub fn Review.of(dig: Dig) -> Review {
+pub fn Review.of(dig: Dig, before_strips: [Frozen<Dig>]) -> Review {
   // It has all the evidence that she dug away unrecorded, and blames her for nothing else.
   claim are_the_lost_contacts(dig, result.lost_contacts)
   claim every found: Found { result.lost_finds.has(found) == is_lost_find(dig, found) }
@@ -81,12 +85,15 @@ pub fn Review.of(dig: Dig) -> Review {
   proof marking.contacts_have_no_circle(dig.site)
   var lettering = dig.seen
   for deposit in reverse 0..dig.site.deposits.size { lettering.add(deposit) }
+  strips = before_strips.map(before => Strip.of(before))
   Review {
     marks: marking.mark(dig.site, dig.diagram.records),
     lines: order.direct_links(dig.site.contacts()),
     missed: marking.missed(dig.site, dig.diagram.records),
     lost_contacts: lost_contacts(dig),
     lost_finds: lost_finds(dig),
+    entries: digging.entries(strips),
+    too_soon: digging.stripped_too_soon(strips),
     lettering,
   }
 }

@@ -2,10 +2,12 @@ import ./history { SiteNumber }
 import ./samples { Actions, ash, at, brick, clay, die, gravel, opened, over, small_site, soil }
 import ./site { Find }
 
-fn lost_links(dig: Dig) -> Set<Link> { Set.of(Review.of(dig).lost_contacts.map(lost => lost.link)) }
+fn lost_links(dig: Dig) -> Set<Link> {
+  Set.of(Review.of(dig, []).lost_contacts.map(lost => lost.link))
+}
 
 test "an untouched site has lost nothing" {
-  review = Review.of(Dig.new(small_site()))
+  review = Review.of(Dig.new(small_site()), [])
   expect review.lost_contacts.is_empty() and review.lost_finds.is_empty()
   expect review.missed == review.lines
     and review.lettering.deposits == [soil, ash, brick, clay, gravel]
@@ -24,10 +26,10 @@ test "a contact isn't lost while one square of it is left" {
   var dig = opened()
   dig.walk_to(at(2, 2))
   _ = dig.strip()
-  expect not lost_links(dig).has(over(ash, clay)) and Review.of(dig).lost_finds.is_empty()
+  expect not lost_links(dig).has(over(ash, clay)) and Review.of(dig, []).lost_finds.is_empty()
   dig.walk_to(at(3, 3))
   _ = dig.scrape()
-  review = Review.of(dig)
+  review = Review.of(dig, [])
   expect review.lost_contacts.first_where(lost => lost.link == over(ash, clay))?.squares.size == 9
   expect review.lost_finds.map(lost => (lost.find, lost.deposit, lost.place.square))
     == [(die, ash, at(3, 3))]
@@ -65,13 +67,13 @@ test "the review agrees with someone who watched every stroke" (
   came_apart.retain(
     (link, _) => link.upper != link.lower and not recorded.is_later(link.upper, link.lower)
   )
-  reported = Review.of(dig).lost_contacts
+  reported = Review.of(dig, []).lost_contacts
   expect Map.of(reported, lost => (lost.link, Set.of(lost.squares))) == came_apart
   expect reported.size == came_apart.size
 
   // Each find that left the ground is in her bag or reported lost, and not both.
   kept = dig.bag.filter(found => found.place.level >= ground[found.place.square.index()].size)
-  accounted = (kept + Review.of(dig).lost_finds).map(found => "{found.find}")
+  accounted = (kept + Review.of(dig, []).lost_finds).map(found => "{found.find}")
   expect accounted.sorted() == left_the_ground.map(find => "{find}").sorted()
 }
 
@@ -88,7 +90,7 @@ test "a careful excavation loses nothing and misses nothing" (number: SiteNumber
     }
   }
 
-  review = Review.of(dig)
+  review = Review.of(dig, [])
   expect review.marks.all(mark => mark.verdict is :right) and review.missed.is_empty()
   expect review.lost_contacts.is_empty() and review.lost_finds.is_empty()
 }

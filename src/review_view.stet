@@ -51,6 +51,8 @@ fn summary(review: Review) {
   finds = review.lost_finds.size.with_noun("find", "finds")
   subheading("Your diagram has {shown} of the ground's {review.lines.size} links, with {wrong}.")
   ui.label("You dug away {contacts} and {finds} unrecorded.", style: heading)
+  deposits = review.too_soon.size.with_noun("deposit", "deposits")
+  ui.label("You stripped {deposits} too soon.", style: heading)
 }
 
 fn marks(dig: Dig, review: Review) {

@@ -16,7 +16,7 @@ fn reviewed(number: SiteNumber) -> (App, Review) {
 
   var state = App.of(number, dig)
   state.finish()
-  (state, Review.of(dig))
+  (state, Review.of(dig, []))
 }
 
 fn in_words(state: App, review: Review, link: Link, verb: Str) -> Text {
@@ -95,4 +95,21 @@ test "she can step through every loss on the smallest screen, and see just where
     expect screen.replace("\n", " ").contains(sentence)
     expect marked_squares(screen) == squares
   }
+}
+
+// The review's first page, on the smallest screen, after these keys on a new dig.
+fn marks_after(number: SiteNumber, keys: Str) -> Text {
+  var state = App.new(number), session = ui.Session.new((80, 22))
+  frame_after(edit session, edit state, "{keys}vy").text()
+}
+
+test "the summary's third line counts each deposit that was stripped too soon, once" {
+  (number, keys, count) = each(
+    (2, "xfbx", "0 deposits"),
+    (2, "    ", "0 deposits"),
+    (2, "xx", "1 deposit"),
+    (29, "xx", "0 deposits"),
+    (31, "xxhxx", "2 deposits"),
+  )
+  expect marks_after(u32(number), keys).lines()[5].starts_with("You stripped {count} too soon. ")
 }
