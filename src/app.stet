@@ -17,7 +17,12 @@ pub type Purpose = record | erase
 pub type Prompt = pick(Purpose, upper: DepositId?) | finish | new_site | quit
 
 // Where she is in the review.
-pub data Bookmark { tab: Size = 0, loss: Size = 0, section_row: Size = square.height / 2 }
+pub data Bookmark {
+  tab: Size = 0,
+  loss: Size = 0,
+  entry: Size = 0,
+  section_row: Size = square.height / 2,
+}
 
 pub type Page = trench | notebook | help
 

@@ -45,6 +45,19 @@ pub fn put(edit frame: Frame, square: Square, text: Str, style: Style) {
 
 // The `traced` squares stand out.
 pub fn draw(edit frame: Frame, dig: Dig, traced: [Square]) {
+  draw_ground(edit frame, dig, traced, hidden: [dig.position])
+  beside = if dig.showing_find(dig.position) is some(find) { symbol(find) } else { " " }
+  put(edit frame, dig.position, "@{beside}", student_style)
+}
+
+// The trench without the student, and with `mark` in each of the `marked` squares.
+pub fn draw_marked(edit frame: Frame, dig: Dig, marked: [Square], mark: Str, style: Style) {
+  draw_ground(edit frame, dig, [], hidden: marked)
+  for square in marked { put(edit frame, square, mark, style) }
+}
+
+// The letters keep off the `hidden` squares, which the caller draws over.
+fn draw_ground(edit frame: Frame, dig: Dig, traced: [Square], hidden: [Square]) {
   for square in all_squares {
     material = dig.material(dig.top(square))
     put(edit frame, square, material.texture, Style {
@@ -53,7 +66,7 @@ pub fn draw(edit frame: Frame, dig: Dig, traced: [Square]) {
     })
   }
 
-  for square in label_squares(dig) {
+  for square in label_squares(dig, hidden) {
     letter = dig.seen.letter(dig.top(square))
     put(edit frame, square, "{letter}", letter_style)
   }
@@ -63,13 +76,10 @@ pub fn draw(edit frame: Frame, dig: Dig, traced: [Square]) {
       put(edit frame, square, " {symbol(find)}", find_style)
     }
   }
-
-  beside = if dig.showing_find(dig.position) is some(find) { symbol(find) } else { " " }
-  put(edit frame, dig.position, "@{beside}", student_style)
 }
 
 // A square near the middle of each patch of ground, where nothing else hides it.
-fn label_squares(dig: Dig) -> List<Square> {
+fn label_squares(dig: Dig, hidden: [Square]) -> List<Square> {
   var labels = List<Square>(), done = Set<Square>()
   for start in all_squares {
     if done.has(start) { continue }
@@ -86,7 +96,7 @@ fn label_squares(dig: Dig) -> List<Square> {
       patch.sum(square => square.x) / patch.size,
       patch.sum(square => square.y) / patch.size,
     ) else panic("an average of squares is in the trench")
-    clear = patch.filter(square => square != dig.position and dig.showing_find(square) is none)
+    clear = patch.filter(square => not hidden.has(square) and dig.showing_find(square) is none)
     if clear.min_by(square => square.distance_to(middle)) is some(best) { labels.push(best) }
   }
 

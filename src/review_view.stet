@@ -3,6 +3,7 @@ import extra/term_ui as ui
 import extra/tui { Frame, Style }
 import ./app { Bookmark }
 import ./dig { Dig }
+import ./digging { Strip, Timing }
 import ./look { faint, heading, subheading }
 import ./marking { Verdict }
 import ./order { DepositId, Link }
@@ -16,6 +17,7 @@ table Tab  | title: Str {
   marks    | "Marks"
   diagrams | "Diagrams"
   lost     | "Dug away"
+  digging  | "Digging"
   history  | "Real history"
   section  | "Section"
 }
@@ -30,6 +32,7 @@ pub fn show(dig: Dig, review: Review, edit bookmark: Bookmark) {
     :diagrams =>
       ui.with_size((columns, _) => ui.scroll("diagrams", () => diagrams(dig, review, columns)))
     :lost => lost_evidence(dig, review, edit bookmark.loss)
+    :digging => strips(dig, review, edit bookmark.entry)
     :history => ui.scroll("history", () => story.history(dig.site, review.lettering))
     :section => section(dig, review, edit bookmark.section_row)
   }
@@ -156,6 +159,60 @@ fn lost_evidence(dig: Dig, review: Review, edit selected: Size) {
 fn draw_loss(edit frame: Frame, loss: Loss) {
   for square in all_squares { plan.put(edit frame, square, "· ", faint) }
   for square in loss.squares { plan.put(edit frame, square, loss.symbol, loss.style) }
+}
+
+table timing_title(timing: Timing) -> Str {
+  :too_soon(_)   => "too soon"
+  :not_marked(_) => "not marked"
+  :in_turn       => "in turn"
+}
+
+const too_soon_style = Style { color: :numbered(231), background: :numbered(196), bold: true }
+const buried_style = Style { color: :numbered(231), background: :numbered(21), bold: true }
+
+fn strips(dig: Dig, review: Review, edit selected: Size) {
+  if review.entries.is_empty() {
+    subheading("You stripped nothing.")
+    return ui.spacer()
+  }
+
+  ui.row(height: :fixed(plan.rows + 2), gap: 1, () => {
+    ui.panel("Just before you stripped it", width: :fixed(plan.columns + 2), () => {
+      ui.canvas((edit frame) => draw_strip(edit frame, review.entries[selected]))
+    })
+
+    selected = ui.list("strips", review.entries.size, selected, i => {
+      entry = review.entries[i]
+      ui.label("{name(dig, review, entry.deposit)}, {timing_title(entry.timing)}")
+    })
+  })
+
+  ui.text(explanation(dig, review, review.entries[selected]))
+  ui.spacer()
+}
+
+fn draw_strip(edit frame: Frame, strip: Strip) {
+  before = strip.before.value
+  match strip.timing {
+    :too_soon(overlaps) => {
+      squares = overlaps.map(overlap => overlap.square)
+      plan.draw_marked(edit frame, before, squares, "!!", too_soon_style)
+    }
+    :not_marked(buried) => plan.draw_marked(edit frame, before, buried, "??", buried_style)
+    :in_turn => plan.draw_marked(edit frame, before, [], "", Style {})
+  }
+}
+
+fn explanation(dig: Dig, review: Review, strip: Strip) -> Text {
+  stripped = name(dig, review, strip.deposit)
+  match strip.timing {
+    :too_soon(overlaps) => {
+      letters = Set.of(overlaps.map(overlap => "{review.lettering.letter(overlap.upper)}"))
+      "{words.listed(letters.keys().sorted())} still lay on {stripped}. Its edges at !! would have told you."
+    }
+    :not_marked(_) => "Some of {stripped} was still buried, at ??, but no edge could show that."
+    :in_turn => "Nothing lay on {stripped}."
+  }
 }
 
 fn section(dig: Dig, review: Review, edit row: Size) {

@@ -3,7 +3,9 @@ import random
 import ./app { App }
 import ./history { SiteNumber }
 import ./keyboard { frame_after }
+import ./material { Material }
 import ./samples
+import ./site { Deposit, Site }
 
 // The review of a hasty dig, with guesses for records.
 fn reviewed(number: SiteNumber) -> (App, Review) {
@@ -112,4 +114,209 @@ test "the summary's third line counts each deposit that was stripped too soon, o
     (31, "xxhxx", "2 deposits"),
   )
   expect marks_after(u32(number), keys).lines()[5].starts_with("You stripped {count} too soon. ")
+}
+
+// The Digging page with one entry chosen. `trench` has the two cells of each square.
+data Reading { entry: Text, trench: List<Text>, sentence: Text }
+
+fn Reading.squares_with(self, mark: Str) -> List<Square> {
+  all_squares.filter(square => @trench[square.index()] == mark)
+}
+
+fn trench_from(screen: Str, top: Size) -> List<Text> {
+  grid = screen.lines()[top..].map(row => row.char_list())
+  all_squares.map(square => "{grid[square.y][1 + 2 * square.x]}{grid[square.y][2 + 2 * square.x]}")
+}
+
+const to_digging = "vy\x1b[C\x1b[C\x1b[C"
+
+// Ends the dig, and goes down the Digging page on the smallest screen, to its last entry.
+fn read_digging(take dug: App) -> List<Reading> {
+  var state = dug, session = ui.Session.new((80, 22)), readings = List<Reading>()
+  var frame = frame_after(edit session, edit state, to_digging)
+  while state.bookmark.entry == readings.size {
+    screen = frame.text()
+    readings.push(Reading {
+      entry: ui.highlighted_text(frame).trim_prefix("Digging\n"),
+      trench: trench_from(screen, 3),
+      sentence: screen.lines()[18..21].join(" ").trim(),
+    })
+
+    frame = frame_after(edit session, edit state, "\x1b[B")
+  }
+
+  readings
+}
+
+fn after(number: SiteNumber, keys: Str) -> App {
+  var state = App.new(number), session = ui.Session.new((80, 22))
+  _ = frame_after(edit session, edit state, keys)
+  state
+}
+
+test "Digging comes between Dug away and Real history" {
+  expect marks_after(2, "").contains("Dug away   Digging   Real history")
+}
+
+test "going back to the soil after bagging a find makes one entry, which is the first" {
+  [soil] = read_digging(after(2, "xfbx")) else panic("there's one entry")
+  expect soil.entry == "A (garden soil), in turn"
+  expect soil.sentence == "Nothing lay on A (garden soil)."
+  expect soil.squares_with("'.").size == square.area - 1 and soil.squares_with("A.").size == 1
+}
+
+test "scraping isn't judged, and nor is x on the gravel" {
+  var state = after(2, each("", "    ", "{" ".repeat(20)}x")), session = ui.Session.new((80, 22))
+  expect frame_after(edit session, edit state, to_digging).text().contains("You stripped nothing.")
+}
+
+test "a floor that was stripped too soon shows the edges that would have told her" {
+  [_, floor] = read_digging(after(2, "xx")) else panic("there are two entries")
+  expect floor.entry == "B (brick floor), too soon"
+  expect floor.squares_with("!!").size == 24 and floor.trench.has("B┬") and floor.trench.has("┴┬")
+  expect floor.sentence
+    == "C, F and J still lay on B (brick floor). Its edges at !! would have told you."
+}
+
+test "a deposit that was buried beyond the wall isn't marked" {
+  [_, cinders] = read_digging(after(29, "xx")) else panic("there are two entries")
+  expect cinders.entry == "I (cinders), not marked"
+  wall = cinders.squares_with("##").map(square => square.x).min() else panic("the wall shows")
+  buried = cinders.squares_with("??")
+  expect buried.size == 20 and buried.all(square => square.x < wall)
+  expect cinders.sentence
+    == "Some of I (cinders) was still buried, at ??, but no edge could show that."
+}
+
+test "the soil that's left at a coin lies on the floor, until she takes it off" {
+  [_, floor] = read_digging(after(7, "xx")) else panic("there are two entries")
+  expect floor.entry == "H (flagstone floor), too soon"
+  coin = samples.at(19, 10)
+  expect floor.trench[coin.index()] == " $"
+  expect floor.squares_with("!!") == all_squares.filter(square => square.distance_to(coin) == 1)
+  expect floor.sentence
+    == "A still lay on H (flagstone floor). Its edges at !! would have told you."
+  expect read_digging(after(7, "xfbxx")).map(reading => reading.entry)
+    == ["A (garden soil), in turn", "H (flagstone floor), in turn"]
+}
+
+test "a deposit has a second entry if she stripped another in between" {
+  readings = read_digging(after(31, "xxhxx"))
+  expect readings.map(reading => reading.entry) == [
+    "A (garden soil), in turn",
+    "G (burnt thatch), too soon",
+    "B (mortar floor), too soon",
+    "G (burnt thatch), too soon",
+  ]
+
+  expect readings.map(reading => reading.squares_with("!!").size) == [0, 3, 7, 5]
+  for i, named in ["B", "C", "K"] {
+    expect readings[i + 1].sentence.starts_with("{named} still lay on ")
+  }
+}
+
+test "Up goes back, and the list of losses doesn't move this one" {
+  var state = after(31, "xxhxx"), session = ui.Session.new((80, 22))
+  first = frame_after(edit session, edit state, "vy\x1b[C\x1b[C\x1b[B\x1b[B\x1b[C").text()
+  expect first.contains("Nothing lay on A (garden soil).")
+  expect frame_after(edit session, edit state, "\x1b[B").text().contains("B still lay on G")
+  expect frame_after(edit session, edit state, "\x1b[A\x1b[A").text() == first
+}
+
+const moves: List<Text> = [
+  "x", "x", "x", " ", " ", "f", "fb", "e", "hhh", "jj", "kk", "lll", "rab", "rcb", "rbd", "ucb",
+]
+
+test "an entry shows the trench that she saw, and reads as if she had stopped there" (
+  number: SiteNumber,
+  seed: u32,
+) {
+  set_time_limit(180s)
+  var state = App.new(number), session = ui.Session.new((80, 22)), rng = random.new(seed)
+  var expected = List<Reading>(), last_stripped: DepositId? = none
+  for _ in 0..rng.below(25) {
+    move = moves[rng.below(moves.size)]
+    if move == "x" and state.dig.level(state.dig.position) > 0 {
+      // This is the review of a dig with just the one strip.
+      var alone = App.of(number, state.dig)
+      alone.strip()
+      [reading] = read_digging(alone) else panic("there's one entry")
+      seen = trench_from(frame_after(edit session, edit state, "").text(), 2)
+      for i, cells in reading.trench {
+        is_drawn_over = [cells, seen[i]].any(two => two[0] is '!' | '?' | '@' | 'A'..='Z')
+        expect is_drawn_over or cells == seen[i]
+      }
+
+      deposit = state.dig.top(state.dig.position)
+      if last_stripped != deposit { expected.push(reading) }
+      last_stripped = deposit
+      edit entry = expected[expected.size - 1]
+      if badness(reading) > badness(entry) { entry = reading }
+    }
+
+    _ = frame_after(edit session, edit state, move)
+  }
+
+  if not expected.is_empty() { expect read_digging(state) == expected }
+}
+
+fn badness(reading: Reading) -> Int {
+  ["in turn", "not marked", "too soon"].find_where(verdict => reading.entry.ends_with(verdict))
+    else panic("an entry ends in its verdict")
+}
+
+// Scrapes through the soil in each square in turn, and strips each deposit beneath by itself.
+test "each of hundreds of entries can be read whole" {
+  set_time_limit(180s)
+  var state = App.new(2), names = List<Text>()
+  for square in all_squares {
+    while state.dig.position != square {
+      here = state.dig.position
+      state.walk(
+        if here.y > square.y {
+          :north
+        } else if here.y < square.y {
+          :south
+        } else if here.x > square.x {
+          :west
+        } else {
+          :east
+        }
+      )
+    }
+
+    while state.letter(state.dig.top(square)) == 'A' { state.scrape() }
+    while state.dig.level(square) > 0 {
+      names.push(state.name(state.dig.top(square)))
+      state.strip()
+    }
+  }
+
+  names.dedup()
+  readings = read_digging(state)
+  expect readings.size == names.size and names.size > 400
+  for i, reading in readings {
+    expect reading.entry.starts_with("{names[i]}, ") and badness(reading) >= 0
+    expect reading.sentence.contains(names[i]) and reading.sentence.ends_with(".")
+  }
+}
+
+// A flagstone floor with a square of each of 14 later deposits on it.
+fn crowded_site() -> Site {
+  var site = Site.new(Deposit { material: :river_gravel, laid: 1600 })
+  site.begin(Deposit { material: :flagstones, laid: 1601 })
+  for square in all_squares { site.heap(square) }
+  for i, material in Material.all[1..].filter(other => other is not :flagstones).first_items(14) {
+    site.begin(Deposit { material, laid: site.latest_year() + 1 })
+    site.heap(samples.at(i, i))
+  }
+
+  site
+}
+
+test "the longest sentence can be read whole" {
+  var state = App.of(1, Dig.new(crowded_site()))
+  state.strip()
+  expect read_digging(state)[0].sentence
+    == "A, C, D, E, F, G, H, I, J, K, L, M, N and O still lay on B (flagstone floor). Its edges at !! would have told you."
 }

@@ -249,7 +249,7 @@ const special_keys: List<Text> = [
 
 test "no key that's pressed or held ends her dig or her review, on any page" {
   set_time_limit(180s)
-  to_review = List.filled_by(5, tab => "vy" + "\x1b[C".repeat(tab))
+  to_review = List.filled_by(6, tab => "vy" + "\x1b[C".repeat(tab))
   to_page = each(to_review + ["", "d", "?"])
   var before = App.of(1, Dig.new(small_site()))
   _ = screen_of(edit before, "xrad{to_page}")
@@ -296,7 +296,7 @@ test "the review maps each contact and find that she dug away unrecorded" {
 }
 
 test "the review tells the real history, with its coins" {
-  screen = screen_after("x{to_dug_away}\x1b[C")
+  screen = screen_after("x{to_dug_away}\x1b[C\x1b[C")
   expect screen.contains(
     "1620  C ┴┬ brick floor      A good year pays for a floor of brick. 1610  B --"
   )
@@ -304,7 +304,7 @@ test "the review tells the real history, with its coins" {
 }
 
 test "the section shows the layers as they were, a row at a time" {
-  keys = "x{to_dug_away}\x1b[C\x1b[C"
+  keys = "x{to_dug_away}\x1b[C\x1b[C\x1b[C"
   expect screen_after(keys).contains("│B--------------------$C┬┴┬")
   expect screen_after(keys + "\x1b[A".repeat(4)).contains("│A.'.D::⚄::'.")
   expect screen_after(keys + "\x1b[A".repeat(20)).contains("Row 1 of 14")
@@ -379,7 +379,7 @@ test "any dig can be played to the end of its review" (number: SiteNumber, choic
   keys = choices.first_items(20).map(choice => digging_keys[choice % digging_keys.size]).join("")
   _ = screen_of(edit state, keys + "\x1b", (80, 22))
   expect screen_of(edit state, "vy", (80, 22)).contains("Your diagram has")
-  for _ in 0..4 {
+  for _ in 0..5 {
     expect screen_of(edit state, "\x1b[C{down}", (80, 22)).contains("new site")
   }
 }
