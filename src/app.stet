@@ -14,7 +14,7 @@ pub data Message { text: Text, tone: Tone = :plain }
 pub type Purpose = record | erase
 
 // A question that's waiting for its next key.
-pub type Prompt = pick(Purpose, upper: DepositId?) | finish | new_site | quit
+pub type Prompt = pick(Purpose, upper: DepositId?) | strip | finish | new_site | quit
 
 // Where she is in the review.
 pub data Bookmark {
@@ -97,10 +97,23 @@ pub fn App.scrape(edit self) {
   }
 }
 
+// Asks first if stripping would go against her own diagram.
+pub fn App.ask_or_strip(edit self) {
+  require @review is none
+
+  is_diggable = @dig.level(@dig.position) > 0
+  if is_diggable and not @dig.showing_over(@dig.top(@dig.position)).is_empty() {
+    @prompt = :strip
+  } else {
+    @strip()
+  }
+}
+
 // Stripping is too quick to see what lay on what, so it only reports what's new.
 pub fn App.strip(edit self) {
   require @review is none
 
+  @prompt = none
   if @dig.level(@dig.position) == 0 { return @say_natural() }
 
   @stretch = none

@@ -166,7 +166,16 @@ test "a dig looks the same on any site that has what she uncovered" (
 ) {
   set_time_limit(180s)
   var rng = random.new(seed), moves: List<Text> = ["", "x"]
-  for _ in 0..rng.below(30) { moves.push(random_move(edit rng)) }
+  for _ in 0..rng.below(30) {
+    move = random_move(edit rng)
+    moves.push(move)
+
+    // If she isn't asked whether to strip, neither answer does anything.
+    if move == "x" {
+      moves.push(if rng.chance(0.8) { "y" } else { "n" })
+    }
+  }
+
   moves.append(["d", "v", "n?"])
   _ = expect_no_leak(number, moves, edit rng)
 }
@@ -189,6 +198,15 @@ test "an edge says nothing of how its two deposits lie elsewhere" {
   var rng = random.new(number), moves: List<Text> = ["x", each("hhhhh", "lllll")]
   for _ in 0..3 { moves.append(["x", "e", "e", "e", "e", "e"]) }
   _ = expect_no_leak(number, moves, edit rng)
+}
+
+test "the question before a strip gives away no verdict, and nothing that's buried" {
+  set_time_limit(180s)
+  (number, moves) =
+    each((2, ["x", "rfcrcb", "x", "y"]), (8, ["x", "rbf", "x", "y"]), (29, ["x", "rhi", "x", "y"]))
+  var rng = random.new(u32(number))
+  state = expect_no_leak(u32(number), moves.map(move => Text(move)), edit rng)
+  expect state.before_strips.size == 2
 }
 
 test "of two circles that a record would close, the real order doesn't choose the one to name" {

@@ -161,6 +161,15 @@ pub proof fn true_records_give_true_dates(dig: Dig, deposit: DepositId) {
   }
 }
 
+// The deposits that still show and that her own diagram puts over this one, in the order of their
+// letters.
+pub fn Dig.showing_over(self, deposit: DepositId) -> List<DepositId> {
+  recorded = @diagram.order()
+  @seen.deposits.filter(upper => {
+    recorded.is_later(upper, deposit) and all_squares.any(square => @top(square) == upper)
+  })
+}
+
 pub fn Dig.walk(edit self, direction: Direction) {
   if @position.next(direction) is some(square) { @position = square }
 }

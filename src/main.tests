@@ -25,6 +25,14 @@ test "Ctrl-C isn't a success" {
   expect main() == 130
 }
 
+test "Ctrl-C works while she's asked whether to strip" {
+  run_as_written()
+  Env.arguments = ["2"]
+  Stdin.after(1s, "xrcbx")
+  Stdin.after(2s, "\x03")
+  expect main() == 130 and Stdout.out.contains("(y/n)")
+}
+
 test "the terminal is put back after SIGTERM" {
   run_as_written()  // If the signal were lost, the program would rightly keep running.
   Signals.after(1s, :term)

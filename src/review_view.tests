@@ -3,9 +3,7 @@ import random
 import ./app { App }
 import ./history { SiteNumber }
 import ./keyboard { frame_after }
-import ./material { Material }
 import ./samples
-import ./site { Deposit, Site }
 
 // The review of a hasty dig, with guesses for records.
 fn reviewed(number: SiteNumber) -> (App, Review) {
@@ -178,6 +176,12 @@ test "a floor that was stripped too soon shows the edges that would have told he
     == "C, F and J still lay on B (brick floor). Its edges at !! would have told you."
 }
 
+test "being asked first has no bearing on the verdict" {
+  expect read_digging(after(2, "xrfcrcbx xy")) == read_digging(after(2, "xx"))
+  expect read_digging(after(8, "xrbfxy"))[1].entry == "F (bottle pit), in turn"
+  expect read_digging(after(2, "xrfcrcbxn")).size == 1
+}
+
 test "a deposit that was buried beyond the wall isn't marked" {
   [_, cinders] = read_digging(after(29, "xx")) else panic("there are two entries")
   expect cinders.entry == "I (cinders), not marked"
@@ -254,7 +258,7 @@ test "an entry shows the trench that she saw, and reads as if she had stopped th
       if badness(reading) > badness(entry) { entry = reading }
     }
 
-    _ = frame_after(edit session, edit state, move)
+    _ = frame_after(edit session, edit state, if move == "x" { "xy" } else { move })
   }
 
   if not expected.is_empty() { expect read_digging(state) == expected }
@@ -301,21 +305,8 @@ test "each of hundreds of entries can be read whole" {
   }
 }
 
-// A flagstone floor with a square of each of 14 later deposits on it.
-fn crowded_site() -> Site {
-  var site = Site.new(Deposit { material: :river_gravel, laid: 1600 })
-  site.begin(Deposit { material: :flagstones, laid: 1601 })
-  for square in all_squares { site.heap(square) }
-  for i, material in Material.all[1..].filter(other => other is not :flagstones).first_items(14) {
-    site.begin(Deposit { material, laid: site.latest_year() + 1 })
-    site.heap(samples.at(i, i))
-  }
-
-  site
-}
-
 test "the longest sentence can be read whole" {
-  var state = App.of(1, Dig.new(crowded_site()))
+  var state = App.of(1, Dig.new(samples.crowded_site()))
   state.strip()
   expect read_digging(state)[0].sentence
     == "A, C, D, E, F, G, H, I, J, K, L, M, N and O still lay on B (flagstone floor). Its edges at !! would have told you."

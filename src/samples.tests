@@ -1,5 +1,6 @@
 // A small site that tests can reason about by hand, and random things for a student to do.
 import ./dig { Dig }
+import ./material { Material }
 import ./order { DepositId, Link }
 import ./site { Deposit, Find, Site }
 import ./square { Square, all_squares }
@@ -51,6 +52,19 @@ pub fn opened() -> Dig {
   var dig = Dig.new(small_site())
   _ = dig.strip()
   dig
+}
+
+// A flagstone floor with a square of each of 14 later deposits on it.
+pub fn crowded_site() -> Site {
+  var site = Site.new(Deposit { material: :river_gravel, laid: 1600 })
+  site.begin(Deposit { material: :flagstones, laid: 1601 })
+  for square in all_squares { site.heap(square) }
+  for i, material in Material.all[1..].filter(other => other is not :flagstones).first_items(14) {
+    site.begin(Deposit { material, laid: site.latest_year() + 1 })
+    site.heap(at(i, i))
+  }
+
+  site
 }
 
 pub type Action = scrape(Square) | strip(Square) | bag | trample | record(u8, u8) | erase(u8)

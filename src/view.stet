@@ -155,6 +155,11 @@ fn question(app: App, prompt: Prompt) -> Text {
 
       "{verb}: {sentence}   Press a letter, or Esc."
     }
+    :strip => {
+      underfoot = app.dig.top(app.dig.position)
+      over = words.listed(app.dig.showing_over(underfoot).map(upper => "{app.letter(upper)}"))
+      "Still showing, and over {app.name(underfoot)} in your diagram: {over}. Strip anyway? (y/n)"
+    }
     :finish => "End the dig and see the review? You can't dig or record after that. (y/n)"
     :new_site => "Start on a new site? This review isn't saved. (y/n)"
     :quit => "Quit? The dig isn't saved. (y/n)"
@@ -165,9 +170,15 @@ fn question(app: App, prompt: Prompt) -> Text {
 fn prompt_keys(edit app: App) {
   ui.intercept_keys(event => {
     prompt = app.prompt else return false
-    :key(key, :plain) = event else return false
+    :key(key, mods) = event else return false
+    if mods is not :plain {
+      if prompt is :strip { app.prompt = none }  // Any key but y closes this one.
+      return false
+    }
+
     match (prompt, key) {
       (:pick(purpose, upper), :char(letter)) => app.pick(purpose, upper, letter)
+      (:strip, :char('y')) => app.strip()
       (:finish, :char('y')) => app.finish()
       (:new_site, :char('y')) => app = App.new(random_site())
       (:quit, :char('y')) => ui.quit()
@@ -186,7 +197,7 @@ fn trench_keys(edit app: App) {
   }
 
   if ui.is_pressed(:char(' ')) { app.scrape() }
-  if ui.is_pressed(:char('x')) { app.strip() }
+  if ui.is_pressed(:char('x')) { app.ask_or_strip() }
   if ui.is_pressed(:char('e')) { app.follow_edge() }
   if ui.is_pressed(:char('f')) { app.go_to_find() }
   if ui.is_pressed(:char('b')) { app.bag() }
