@@ -28,6 +28,19 @@ An edge shows an order only where one deposit rests directly on the other. Two d
 
 A pit's side gives no order. Only what its fill rests on does. So on about one site in 2,000, a pit cuts a layer and yet a true record of that is marked neither right nor wrong, as with the cess pit and the burnt thatch on site 1625.
 
+## Digging in sequence
+An excavator takes off the latest deposit first. The review's Digging page judges each strip by the ground just before it, whatever you had recorded or looked at, and shows the trench as it then stood. Up and Down choose a strip.
+
+| Verdict | Means | In the trench |
+|-|-|-|
+| too soon | An edge of some patch of the deposit would have shown another lying on it. A square that you left standing at a find counts too | `!!` at those edges |
+| not marked | No edge would have, but some of the deposit was still buried | `??` where it was buried |
+| in turn | Nothing lay on it | |
+
+Strips of one deposit with no other strip between them are one entry, which stands for the first of them with the worst verdict. Marks counts the deposits that you stripped too soon. Scraping by Space is a probe, and is never judged.
+
+If your own diagram puts a deposit that still shows over the one underfoot, `x` asks before it strips. That goes by your records, true or false, and has no bearing on the verdict.
+
 ## What's proved
 - **The ground** (src/site.stet). No deposit on any site contains a coin made after it was laid down, and no deposit lies over a later one.
 - **Your records** (src/diagram.stet) never make a circle. A record is refused only if it would close one, and a refusal changes none of the others. That your keys make the record that you meant is only tested.

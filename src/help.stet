@@ -5,8 +5,10 @@ import ./look { heading }
 
 const job =
   "Work out which deposit lies over which, and record it before you dig the evidence away. "
-    + "Follow edges to find the latest deposit, record what it lies on, bag its finds and take it off. "
-    + "Then do the next. The letters only say what you found first. "
+    + "Dig in sequence, latest first: follow edges to find a deposit that nothing covers, "
+    + "record what it lies on, bag its finds and strip it. "
+    + "The review calls a strip too soon if any edge could have warned you, but never judges a scrape. "
+    + "The letters only say what you found first. "
     + "An edge shows an order only where one deposit rests directly on the other, "
     + "so two deposits may have an order that their edge doesn't show."
 
@@ -16,8 +18,7 @@ const keys: List<(Text, Text)> = [
   ("x", "Strip all that shows of this deposit, too fast to see under it."),
   ("e", "Follow this deposit's edge. Press it again to go further."),
   ("f, b", "Go to the nearest coin ($) or die (⚄), and bag it."),
-  ("r", "Record that one deposit lies over another: r, c, d is C over D."),
-  ("u", "Erase a record, in the same way."),
+  ("r, u", "Record what lies over what, or erase it: r, c, d is C over D."),
   ("d", "See your sequence diagram, your records and your finds."),
   ("v", "End the dig, and compare your diagram with the real history."),
 ]

@@ -414,6 +414,13 @@ test "the help says what an edge can't show" {
   expect page.contains("two deposits may have an order that their edge doesn't show.")
 }
 
+test "the help explains digging in sequence" {
+  var state = App.new(1)
+  page = screen_of(edit state, "?", (80, 22)).words().list().join(" ")
+  expect page.contains("Dig in sequence, latest first")
+  expect page.contains("too soon if any edge could have warned you, but never judges a scrape.")
+}
+
 // The small site's surface over a different past: the brick is older than the clay, the years are
 // later, there's a pit beneath the floors and the finds are elsewhere.
 fn lookalike_site() -> Site {
