@@ -1,11 +1,13 @@
 // Types into the built program, PROGRAM, on a terminal of its own, and checks what it draws.
-// It plays the largest dig there is: all of the ground removed, and every pair of deposits
-// recorded.
+// It plays the largest digs there are: all of the ground removed with every pair of deposits
+// recorded, and all of it below the soil stripped a square at a time.
 import exec
 import net
 import settings
 import tasks
 import extra/tui
+import /src/history
+import /src/square { all_squares }
 
 // Plays the program's output on `screen`, which is a terminal emulator, until that shows `text`.
 fn wait_for(terminal: net.Conn, edit screen: tui.Pane, text: Str) {
@@ -31,7 +33,8 @@ fn read_widest_notebook(terminal: net.Conn, edit screen: tui.Pane) {
   type_keys(terminal, edit screen, "d")
 }
 
-fn main() {
+// Starts the program on site 2, and has `keys` type into it until there's a review.
+fn play<E>(keys: fn(net.Conn, edit tui.Pane) fails E) {
   program = settings.program("PROGRAM") else panic("PROGRAM isn't set")
   options = exec.Start {
     input: :terminal,
@@ -45,6 +48,15 @@ fn main() {
   terminal = Exec.stream(child, :input) else panic("it has no terminal")
   var screen = tui.Pane.new(80, 24, 0)
   wait_for(terminal, edit screen, "site 2")
+  keys(terminal, edit screen)
+  terminal.add("qy".bytes)
+
+  // Read to the end, since it can't end while the terminal's buffer is full.
+  while tasks.limit_waits(10s, () => terminal.next()) is not none {}
+  if not exec.wait_for_end(child) is :exited(0) { panic("it didn't end cleanly") }
+}
+
+fn record_every_pair(terminal: net.Conn, edit screen: tui.Pane) {
   terminal.add("x".bytes)
   wait_for(terminal, edit screen, "stone wall")
 
@@ -64,9 +76,29 @@ fn main() {
   terminal.add("vy".bytes)
   wait_for(terminal, edit screen, "Wrong: the ground shows the opposite")
   if screen.frame(0).text().contains("still in the ground") { panic("some ground was left") }
-  terminal.add("qy".bytes)
+}
 
-  // Read to the end, since it can't end while the terminal's buffer is full.
-  while tasks.limit_waits(10s, () => terminal.next()) is not none {}
-  if not exec.wait_for_end(child) is :exited(0) { panic("it didn't end cleanly") }
+fn strip_square_by_square(terminal: net.Conn, edit screen: tui.Pane) {
+  site = history.invent(2)
+  type_keys(terminal, edit screen, "k".repeat(14) + "h".repeat(22))
+  for square in all_squares {
+    soil = site.column(square).filter(spit => spit.deposit == site.deposits.size - 1)
+    strokes = soil.size + soil.count(spit => spit.find is not none)
+    onward = if square.x == 21 { "h".repeat(21) + "j" } else { "l" }
+    type_keys(terminal, edit screen, " ".repeat(strokes) + "x".repeat(12) + onward)
+  }
+
+  terminal.add("vy".bytes)
+  wait_for(terminal, edit screen, "deposits too soon.")
+  terminal.add("\x1b[C\x1b[C\x1b[C".bytes)
+  wait_for(terminal, edit screen, "still lay on B (brick floor).")
+
+  // End goes to the last entry.
+  terminal.add("\x1b[F".bytes)
+  wait_for(terminal, edit screen, "Nothing lay on")
+}
+
+fn main() {
+  play((terminal, edit screen) => record_every_pair(terminal, edit screen))
+  play((terminal, edit screen) => strip_square_by_square(terminal, edit screen))
 }
