@@ -53,16 +53,21 @@ If your own diagram puts a deposit that still shows over the one underfoot, `x` 
 - **Digging** (src/dig.stet). A deposit has a letter just when you've dug down to it. Each find in your bag came from the deposit on its label, and is bagged once. Stripping takes nothing but the deposit underfoot, and takes all that shows of it, except for the natural gravel and the squares where it has just uncovered a find. The counts that it reports are only tested.
 - **Finds** (src/dig.stet, src/app.stet). No command throws out a find unless it was already uncovered, so stripping stops at every find that it uncovers. That an uncovered find is drawn, and that no single key both uncovers a find and loses it, are only tested.
 - **Edges** (src/edge.stet). An edge shows an order just when one of its deposits rests directly on the other at that very edge, however thick the upper one is. That holds all along the stretch that you follow. You always get an edge if the deposit underfoot meets another. Which edge you walk along, and the words, are only tested.
+- **Verdicts on strips** (src/edge.stet, src/digging.stet, src/review.stet). Each entry is one of your strips, with the verdict, the deposits and the squares that the ground just before it calls for. A deposit is counted as stripped too soon, and has such an entry, just if an edge could have warned you at one of its strips. What's said to have lain on it is later in every history that could have left those layers, and the latest deposit that's left is always in turn. Which strip of a run an entry stands for, the order of the entries and showing them are only tested.
+- **What's judged** (src/app.stet). Each strip keeps the dig as it stood just before, and no later command changes what was kept. No other command is judged, and nor is `x` on the gravel.
+- **The question before a strip** (src/app.stet, src/dig.stet) is asked just when your records put a deposit that still shows over the one underfoot, unless that's the gravel. It has just those deposits, and asking digs nothing. Its words, the order of its letters and the keys that answer it are only tested.
 
 The proofs cover calls that return. They don't rule out a panic.
 
 ## What's only tested
 No proof reaches the keys or the screen.
 - That the screen gives away nothing that's still buried. Generated digs are typed again on a twin site, which has what was uncovered, but other years, another order of events, and other deposits and finds below. Text and colors have to match after every move (src/buried.tests).
+- That no verdict on a strip shows before the review. The question is asked alike of a true record and a false one (src/view.tests).
 - That the diagrams are drawn truly. They're read back, line by line, from beside the trench, the notebook and the review, with 15 deposits, which is the most that a site has. The tallest and widest are read by scrolling at 80 by 22 (src/view.tests).
 - That the notebook has "Not before" and each deposit's letter, name and year, with a diagram of any width, from 80 to 120 columns (src/view.tests).
 - That the screen shows the dates (src/view.tests), and the marks and the map of each loss (src/review_view.tests), as they were worked out.
-- That a message is shown whole at 80 by 22, and that no key but Ctrl-C ends the dig or leaves the review without asking (src/view.tests).
+- That Digging shows each entry, its sentence and the trench that you saw, whatever you did later. It's read back at 80 by 22, with hundreds of entries and with the longest sentence (src/review_view.tests).
+- That a message or a question is shown whole at 80 by 22, and that no key but Ctrl-C ends the dig or leaves the review without asking (src/view.tests).
 - What a scrape says, the real history and the section, on a hand-made site.
 - That every tavern has floors, pits, repairs and ash, and fits on the screen.
 

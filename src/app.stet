@@ -4,7 +4,7 @@ import ./edge { Reading, Stretch }
 import ./history { SiteNumber }
 import ./order { DepositId, Link }
 import ./review { Review }
-import ./square { Direction }
+import ./square { Direction, Square }
 import ./words { describe }
 
 pub type Tone = plain | good | warning
@@ -45,6 +45,13 @@ pub type App {
 
   // No command loses a find that wasn't already in view.
   claim every method { @dig.has_lost_no_unseen_find(old @dig) }
+
+  // No command changes the ground that an earlier strip is judged by, and only stripping is judged.
+  claim every method {
+    @before_strips.size >= (old @before_strips).size
+      and identical(@before_strips[..(old @before_strips).size], old @before_strips)
+  }
+  claim every method except [strip, ask_or_strip] { identical(@before_strips, old @before_strips) }
 
 const welcome = "A tavern lies under this garden. Press ? to learn the job, or x to strip the soil."
 
@@ -97,9 +104,33 @@ pub fn App.scrape(edit self) {
   }
 }
 
+// Whether her records put a deposit that still shows over the one underfoot, unless that's the
+// gravel.
+spec fn goes_against_diagram(dig: Dig) -> Bool {
+  dig.level(dig.position) > 0 and any square: Square {
+    order.leads_down(dig.diagram.records, dig.top(square), dig.top(dig.position))
+  }
+}
+
+// Whether the dig that she had `before` has been kept for judging, unless she was on the gravel.
+spec fn App.has_stripped_since(self, before: App) -> Bool {
+  if before.dig.level(before.dig.position) == 0 {
+    identical(@before_strips, before.before_strips) and identical(@dig, before.dig)
+  } else {
+    @before_strips.size == before.before_strips.size + 1
+      and identical(@before_strips[before.before_strips.size].value, before.dig)
+  }
+}
+
 // Asks first if stripping would go against her own diagram.
 pub fn App.ask_or_strip(edit self) {
   require @review is none
+
+  claim if goes_against_diagram(old @dig) {
+    identical(self, App { ..old self, prompt: :strip })
+  } else {
+    @prompt is none and @has_stripped_since(old self)
+  }
 
   is_diggable = @dig.level(@dig.position) > 0
   if is_diggable and not @dig.showing_over(@dig.top(@dig.position)).is_empty() {
@@ -112,6 +143,8 @@ pub fn App.ask_or_strip(edit self) {
 // Stripping is too quick to see what lay on what, so it only reports what's new.
 pub fn App.strip(edit self) {
   require @review is none
+
+  claim @has_stripped_since(old self)
 
   @prompt = none
   if @dig.level(@dig.position) == 0 { return @say_natural() }

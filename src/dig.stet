@@ -164,6 +164,13 @@ pub proof fn true_records_give_true_dates(dig: Dig, deposit: DepositId) {
 // The deposits that still show and that her own diagram puts over this one, in the order of their
 // letters.
 pub fn Dig.showing_over(self, deposit: DepositId) -> List<DepositId> {
+  claim every upper: DepositId {
+    result.has(upper)
+      == (leads_down(@diagram.records, upper, deposit)
+        and any square: Square { @top(square) == upper })
+  }
+
+  proof square.every_square_is_listed()
   recorded = @diagram.order()
   @seen.deposits.filter(upper => {
     recorded.is_later(upper, deposit) and all_squares.any(square => @top(square) == upper)

@@ -47,6 +47,19 @@ spec fn is_reading_of(dig: Dig, edge: Edge, reading: Reading) -> Bool {
       == survives_in(dig, Link { upper: across, lower: here }, beyond)
 }
 
+// Whether an edge of that square, if she followed it, would show the deposit underfoot running
+// beneath the upper one.
+pub spec fn is_overlap(dig: Dig, overlap: Overlap) -> Bool {
+  here = dig.top(dig.position)
+  any side: Direction {
+    is_reading_of(
+      dig,
+      Edge { square: overlap.square, side },
+      Reading { here, across: overlap.upper, lie: :runs_under },
+    )
+  }
+}
+
 spec fn meets_nothing(dig: Dig, deposit: DepositId) -> Bool {
   every edge: Edge {
     if dig.top(edge.square) == deposit and edge.square.next(edge.side) is some(beyond) {
@@ -81,6 +94,8 @@ pub fn follow(dig: Dig, previous: Edge?) -> Stretch? {
 
 // All that would show on the deposit underfoot, if she followed every edge of every patch of it.
 pub fn overlaps(dig: Dig) -> List<Overlap> {
+  claim every overlap: Overlap { result.has(overlap) == is_overlap(dig, overlap) }
+
   all_edges(dig).filter_map(edge => {
     reading = read_edge(dig, edge)
     if reading.lie is not :runs_under { return none }
@@ -127,6 +142,10 @@ fn nearest_edge(dig: Dig) -> Edge? {
 
 // Each edge of each patch of the deposit underfoot.
 fn all_edges(dig: Dig) -> List<Edge> {
+  claim every edge: Edge {
+    result.has(edge) == (dig.top(edge.square) == dig.top(dig.position) and has_neighbor(dig, edge))
+  }
+
   proof square.every_square_is_listed()
   patch = all_squares.filter(square => dig.top(square) == dig.top(dig.position))
   sides = patch.flat_map(square => Direction.all.map(side => Edge { square, side }))

@@ -82,10 +82,34 @@ pub fn Review.of(dig: Dig, before_strips: [Frozen<Dig>]) -> Review {
       == (result.lines.has(link) and not leads_down(dig.diagram.records, link.upper, link.lower))
   }
 
+  // Each entry is one of her strips, with the verdict that the ground just before it calls for.
+  claim every entry in result.entries {
+    before_strips.has(entry.before)
+      and entry.deposit == entry.before.top(entry.before.position)
+      and digging.is_verdict_on(entry.before.value, entry.timing)
+  }
+
+  // A deposit counts as stripped too soon, and has such an entry, just if an edge could have warned
+  // her.
+  claim every deposit: DepositId {
+    result.too_soon.has(deposit) == any before in before_strips {
+      before.top(before.position) == deposit and digging.could_be_warned(before.value)
+    }
+  }
+
+  claim every deposit in result.too_soon {
+    any entry in result.entries { entry.deposit == deposit and entry.timing is :too_soon(_) }
+  }
+
   proof marking.contacts_have_no_circle(dig.site)
   var lettering = dig.seen
   for deposit in reverse 0..dig.site.deposits.size { lettering.add(deposit) }
   strips = before_strips.map(before => Strip.of(before))
+  prove every i, strip in strips {
+    strip.deposit == before_strips[i].top(before_strips[i].position)
+      and (strip.timing is :too_soon(_)) == digging.could_be_warned(before_strips[i].value)
+  }
+
   Review {
     marks: marking.mark(dig.site, dig.diagram.records),
     lines: order.direct_links(dig.site.contacts()),
