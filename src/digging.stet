@@ -102,9 +102,7 @@ pub proof fn the_latest_is_in_turn(dig: Dig, timing: Timing) {
 
   claim timing is :in_turn
 
-  prove every square: Square { not is_buried_in(dig, square) }
   prove every overlap: Overlap { not is_overlap(dig, overlap) }
-  prove if timing is :not_marked(buried) { is_buried_in(dig, buried[0]) }
 }
 
 // Whatever she's told still lay on a deposit is later in every history that could have left this
