@@ -62,7 +62,7 @@ The proofs cover calls that return. They don't rule out a panic.
 ## What's only tested
 No proof reaches the keys or the screen.
 - That the screen gives away nothing that's still buried. Generated digs are typed again on a twin site, which has what was uncovered, but other years, another order of events, and other deposits and finds below. Text and colors have to match after every move (src/buried.tests).
-- That no verdict on a strip shows before the review. The question is asked alike of a true record and a false one (src/view.tests).
+- That no verdict on a strip shows before the review. The twin sites check that too, since a verdict depends on what's buried.
 - That the diagrams are drawn truly. They're read back, line by line, from beside the trench, the notebook and the review, with 15 deposits, which is the most that a site has. The tallest and widest are read by scrolling at 80 by 22 (src/view.tests).
 - That the notebook has "Not before" and each deposit's letter, name and year, with a diagram of any width, from 80 to 120 columns (src/view.tests).
 - That the screen shows the dates (src/view.tests), and the marks and the map of each loss (src/review_view.tests), as they were worked out.
