@@ -1,9 +1,9 @@
 // Whether she dug in sequence, taking off the latest deposit first.
 import ./dig { Dig }
 import ./edge { Overlap, is_overlap }
+import ./marking
 import ./order { DepositId, Link }
 import ./square { Square, all_squares }
-import ./marking
 
 pub type Timing =
   | too_soon(List<Overlap>)

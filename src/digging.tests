@@ -53,9 +53,7 @@ fn seen_by_following(dig: Dig, deposit: Size) -> Set<Overlap> {
   for start in all_squares {
     walker.walk_to(start)
     var previous: edge.Edge? = none
-    while edge.follow(walker, previous) is some(stretch) and not followed.has(stretch.end()) {
-      followed.add(stretch.end())
-      previous = stretch.end()
+    while edge.follow(walker, previous) is some(stretch) {
       edge.Reading { here, across, lie } = stretch.reading
       for one in stretch.edges {
         beyond = one.square.next(one.side) else panic("an edge has a square on both sides")
@@ -67,6 +65,11 @@ fn seen_by_following(dig: Dig, deposit: Size) -> Set<Overlap> {
           seen.add(Overlap { square: beyond, upper: here })
         }
       }
+
+      // She may have joined this stretch partway along last time, so it's noted before she stops.
+      if followed.has(stretch.end()) { break }
+      followed.add(stretch.end())
+      previous = stretch.end()
     }
   }
 

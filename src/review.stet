@@ -55,7 +55,7 @@ spec fn is_lost_find(dig: Dig, found: Found) -> Bool {
 }
 
 pub fn Review.of(dig: Dig, before_strips: [Frozen<Dig>]) -> Review {
-  // It has all the evidence that she dug away unrecorded, and blames her for nothing else.
+  // It has all the evidence that she dug away unrecorded, and blames her for no other loss.
   claim are_the_lost_contacts(dig, result.lost_contacts)
   claim every found: Found { result.lost_finds.has(found) == is_lost_find(dig, found) }
 

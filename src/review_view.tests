@@ -259,6 +259,9 @@ test "an entry shows the trench that she saw, and reads as if she had stopped th
     }
 
     _ = frame_after(edit session, edit state, if move == "x" { "xy" } else { move })
+
+    // If a record is cut short by a letter that nothing has yet, its d opens the notebook.
+    if state.page is :notebook { _ = frame_after(edit session, edit state, "d") }
   }
 
   if not expected.is_empty() { expect read_digging(state) == expected }
