@@ -1,7 +1,7 @@
 # Notes
 
 ## Open questions
-None.
+- Should a deposit be ticked when none of it shows, but some is still buried under another? It is for now. The ticket on ticks asks for one once she has dug it *all* away, but holding it back would tell her that more is buried, and that her strip wasn't in turn, against rule 7. On site 2, `x`, `x` leaves 67 squares of B (brick floor) buried. To hold the tick back there, rule 7 would need an exception.
 
 ## Rules that must always hold
 1. No deposit contains a coin made after it was laid down.
@@ -16,6 +16,8 @@ None.
 10. I never lose a find that I wasn't shown first.
 11. I'm told that I stripped too soon just when an edge could have warned me at that moment.
 12. Nothing that I dig, record or erase later changes the verdict on a strip, or its picture.
+13. A deposit that I can still walk onto is never ticked.
+14. A deposit that I've dug all away is always ticked.
 
 ## Other rules
 - The ground reveals that one deposit lies directly on another in some square, and whatever follows from a chain of such contacts. Coins give no order, since an old coin can be dropped at any later time.
@@ -39,6 +41,7 @@ None.
 - A diagram leaves out a record that others imply, but the record is kept, and is marked.
 - A diagram that's too wide for its panel beside the trench isn't drawn there. The panel says to press `d`, and still lists her records.
 - In the notebook, the deposits and their dates are listed beside the diagram if they fit there whole. Otherwise they're under it, and scroll with it.
+- A deposit is ticked just when no square of the trench shows it, whatever she has recorded, bagged or learned from an edge. So a square that's left at a find holds the tick back, and the gravel is never ticked. If she uncovers more of a ticked deposit, the tick goes until she has dug that away too.
 - "Not before" is the latest coin that she has bagged from a deposit, or from any that her own diagram puts beneath it.
 - A link is missed if it's a line of the ground's diagram and her records don't imply it, whether or not she dug that far.
 - A contact was dug away unrecorded if no square of it is left and her records don't imply its order.
