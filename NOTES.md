@@ -1,7 +1,7 @@
 # Notes
 
 ## Open questions
-- Should a deposit be ticked when none of it shows, but some is still buried under another? It is for now. The ticket on ticks asks for one once she has dug it *all* away, but holding it back would tell her that more is buried, and that her strip wasn't in turn, against rule 7. On site 2, `x`, `x` leaves 67 squares of B (brick floor) buried. To hold the tick back there, rule 7 would need an exception.
+- Should a deposit be ticked when none of it shows, but some is still buried under another? It is for now. The ticket on ticks asks for one once she has dug it *all* away, but holding it back would tell her that more is buried, and that her strip wasn't in turn, against rule 7. On site 2, `x` `x` `f` `b` `f` `b` `x` ticks B (brick floor) with 67 squares of it still buried. To hold the tick back there, rule 7 would need an exception.
 
 ## Rules that must always hold
 1. No deposit contains a coin made after it was laid down.

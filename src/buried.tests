@@ -215,3 +215,17 @@ test "of two circles that a record would close, the real order doesn't choose th
   state = expect_no_leak(u32(each(1..=3)), ["x", "rabracradraerbfrcfrdfref", "rfa"], edit rng)
   expect state.message.text.contains("as you have A over B over F.")
 }
+
+test "a tick doesn't say whether more of a deposit is buried" {
+  set_time_limit(180s)
+
+  // All that shows of the brick floor is stripped. The rest is buried, and the twin has none.
+  var rng = random.new(2)
+  dig = expect_no_leak(2, ["x", "x", "fb", "fb", "x", "d"], edit rng).dig
+  brick = dig.seen.deposit('b') else panic("stripping the soil uncovers it")
+  left = all_squares.count(square => {
+    dig.site.column(square)[..dig.level(square)].any(spit => spit.deposit == brick)
+  })
+
+  expect dig.is_ticked(brick) and left == 67
+}

@@ -172,10 +172,12 @@ pub fn Dig.showing_over(self, deposit: DepositId) -> List<DepositId> {
 
   proof square.every_square_is_listed()
   recorded = @diagram.order()
-  @seen.deposits.filter(upper => {
-    recorded.is_later(upper, deposit) and all_squares.any(square => @top(square) == upper)
-  })
+  @seen.deposits.filter(upper => recorded.is_later(upper, deposit) and @is_showing(upper))
 }
+
+// Whether she has finished a deposit, as far as she can see. If the tick waited for a part that's
+// still buried, it would tell her that there is one, and that her strip wasn't in turn.
+pub fn Dig.is_ticked(self, deposit: DepositId) -> Bool { not @is_showing(deposit) }
 
 pub fn Dig.walk(edit self, direction: Direction) {
   if @position.next(direction) is some(square) { @position = square }
@@ -303,6 +305,10 @@ fn Dig.scrape_at(edit self, square: Square) -> Scrape {
   @levels[square.index()] -= 1
   @seen.add(beneath)
   :removed(find)
+}
+
+fn Dig.is_showing(self, deposit: DepositId) -> Bool {
+  all_squares.any(square => @top(square) == deposit)
 }
 
 fn Dig.surface(self, square: Square) -> Place { Place { square, level: @level(square) } }

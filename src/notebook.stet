@@ -102,7 +102,14 @@ pub fn deposit_list(app: App) {
 }
 
 fn deposit_row(app: App, deposit: DepositId) -> List<Run> {
-  marker = if deposit == app.dig.top(app.dig.position) { "@ " } else { "  " }
+  marker = if deposit == app.dig.top(app.dig.position) {
+    "@ "
+  } else if app.dig.is_ticked(deposit) {
+    "✓ "
+  } else {
+    "  "
+  }
+
   year = app.dig.earliest_year(deposit).map(earliest => "{earliest}") else ""
   entry = look.legend_entry(app.letter(deposit), app.dig.material(deposit))
   [Run { text: marker, style: heading }] + entry + [Run { text: "    {year}" }]
