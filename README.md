@@ -28,6 +28,11 @@ An edge shows an order only where one deposit rests directly on the other. Two d
 
 A pit's side gives no order. Only what its fill rests on does. So on about one site in 2,000, a pit cuts a layer and yet a true record of that is marked neither right nor wrong, as with the cess pit and the burnt thatch on site 1625.
 
+## Ticks
+A `✓` in the list of deposits means that you've dug away all that shows of one. A single square that's left standing at a find holds the tick back, bagged or not, and the natural gravel is never ticked. A ticked deposit keeps its letter and its date, and you can still name it in a record.
+
+The tick knows no more than you can see, so it doesn't promise that none of the deposit is buried under another. If you uncover more, the tick goes until you've dug that away too.
+
 ## Digging in sequence
 An excavator takes off the latest deposit first. The review's Digging page judges each strip by the ground just before it, whatever you had recorded or looked at, and shows the trench as it then stood. Up and Down choose a strip.
 

@@ -8,12 +8,11 @@ const job =
     + "Dig in sequence, latest first: follow edges to find a deposit that nothing covers, "
     + "record what it lies on, bag its finds and strip it. "
     + "The review calls a strip too soon if any edge could have warned you, but never judges a scrape. "
-    + "The letters only say what you found first. "
     + "An edge shows an order only where one deposit rests directly on the other, "
     + "so two deposits may have an order that their edge doesn't show."
 
 const keys: List<(Text, Text)> = [
-  ("arrows, hjkl", "Walk. You are the @."),
+  ("arrows, hjkl", "Walk. You are the @. The letters only say what you found first."),
   ("Space", "Scrape this square, and see what comes up beneath."),
   ("x", "Strip all that shows of this deposit, too fast to see under it."),
   ("e", "Follow this deposit's edge. Press it again to go further."),
@@ -23,7 +22,9 @@ const keys: List<(Text, Text)> = [
   ("v", "End the dig, and compare your diagram with the real history."),
 ]
 
-const advice = "Your trowel stops at a find, but the next stroke throws it out. A deposit can't be "
+const advice = "A ✓ in the list means that you've dug away all that shows of a deposit. "
+  + "It goes if you uncover more. "
+  + "Your trowel stops at a find, but the next stroke throws it out. A deposit can't be "
   + "older than a coin in it, but may be much younger. If the ground can't show an order, "
   + "you won't be marked on it."
 

@@ -421,6 +421,13 @@ test "the help explains digging in sequence" {
   expect page.contains("too soon if any edge could have warned you, but never judges a scrape.")
 }
 
+test "the help says what a tick means" {
+  var state = App.new(1)
+  page = screen_of(edit state, "?", (80, 22)).words().list().join(" ")
+  expect page.contains("A ✓ in the list means that you've dug away all that shows of a deposit.")
+  expect page.contains("It goes if you uncover more.")
+}
+
 // The small site's surface over a different past: the brick is older than the clay, the years are
 // later, there's a pit beneath the floors and the finds are elsewhere.
 fn lookalike_site() -> Site {
