@@ -65,6 +65,10 @@ fn record_every_pair(terminal: net.Conn, edit screen: tui.Pane) {
     type_keys(terminal, edit screen, "h".repeat(22) + "{"x".repeat(12)}l".repeat(22) + "j")
   }
 
+  // The list is at its longest, and all of it is ticked but the gravel.
+  ticks = screen.frame(0).text().count("✓")
+  if ticks != 14 { panic("{ticks} deposits are ticked") }
+
   letters = "abcdefghijklmno".char_list()
   for i, upper in letters {
     type_keys(terminal, edit screen, letters[i + 1..].map(lower => "r{upper}{lower}").join(""))
