@@ -61,6 +61,7 @@ If your own diagram puts a deposit that still shows over the one underfoot, `x` 
 - **Verdicts on strips** (src/edge.stet, src/digging.stet, src/review.stet). Each entry is one of your strips, with the verdict, the deposits and the squares that the ground just before it calls for. A deposit is counted as stripped too soon, and has such an entry, just if an edge could have warned you at one of its strips. What's said to have lain on it is later in every history that could have left those layers, and the latest deposit that's left is always in turn. Which strip of a run an entry stands for, the order of the entries and showing them are only tested.
 - **What's judged** (src/app.stet). Each strip keeps the dig as it stood just before, and no later command changes what was kept. No other command is judged, and nor is `x` on the gravel.
 - **The question before a strip** (src/app.stet, src/dig.stet) is asked just when your records put a deposit that still shows over the one underfoot, unless that's the gravel. It has just those deposits, and asking digs nothing. Its words, the order of its letters and the keys that answer it are only tested.
+- **Ticks** (src/dig.stet). A deposit is ticked just when no square shows it, so what's buried has no bearing. One that you can walk onto is never ticked, one that you've dug all away always is, and the natural gravel never is. Putting the tick in the list is only tested.
 
 The proofs cover calls that return. They don't rule out a panic.
 
@@ -70,6 +71,7 @@ No proof reaches the keys or the screen.
 - That no verdict on a strip shows before the review. The twin sites check that too, since a verdict depends on what's buried.
 - That the diagrams are drawn truly. They're read back, line by line, from beside the trench, the notebook and the review, with 15 deposits, which is the most that a site has. The tallest and widest are read by scrolling at 80 by 22 (src/view.tests).
 - That the notebook has "Not before" and each deposit's letter, name and year, with a diagram of any width, from 80 to 120 columns (src/view.tests).
+- That the list has the same ticks beside the trench, beside the diagram and under it (src/view.tests).
 - That the screen shows the dates (src/view.tests), and the marks and the map of each loss (src/review_view.tests), as they were worked out.
 - That Digging shows each entry, its sentence and the trench that you saw, whatever you did later. It's read back at 80 by 22, with hundreds of entries and with the longest sentence (src/review_view.tests).
 - That a message or a question is shown whole at 80 by 22, and that no key but Ctrl-C ends the dig or leaves the review without asking (src/view.tests).

@@ -177,7 +177,27 @@ pub fn Dig.showing_over(self, deposit: DepositId) -> List<DepositId> {
 
 // Whether she has finished a deposit, as far as she can see. If the tick waited for a part that's
 // still buried, it would tell her that there is one, and that her strip wasn't in turn.
-pub fn Dig.is_ticked(self, deposit: DepositId) -> Bool { not @is_showing(deposit) }
+pub fn Dig.is_ticked(self, deposit: DepositId) -> Bool {
+  // It's ticked just if there's no square where she could stand on it, whatever is buried.
+  claim result == every square: Square { @top(square) != deposit }
+
+  // One that she has dug all away is always ticked.
+  claim if @has_dug_all_away(deposit) { result }
+
+  // The natural gravel, which is the earliest deposit, is never ticked once it's in her list.
+  claim if deposit == 0 and @seen.deposits.has(deposit) { not result }
+
+  proof square.every_square_is_listed()
+  not @is_showing(deposit)
+}
+
+spec fn Dig.has_dug_all_away(self, deposit: DepositId) -> Bool {
+  every square: Square {
+    every level, spit in @site.column(square) {
+      if spit.deposit == deposit { @is_gone(Place { square, level }) }
+    }
+  }
+}
 
 pub fn Dig.walk(edit self, direction: Direction) {
   if @position.next(direction) is some(square) { @position = square }
