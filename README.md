@@ -47,26 +47,27 @@ Strips of one deposit with no other strip between them are one entry, which stan
 If your own diagram puts a deposit that still shows over the one underfoot, `x` asks before it strips. That goes by your records, true or false, and has no bearing on the verdict.
 
 ## What's proved
-- **The ground** (src/site.stet). No deposit on any site contains a coin made after it was laid down, and no deposit lies over a later one.
-- **Your records** (src/diagram.stet) never make a circle. A record is refused only if it would close one, and a refusal changes none of the others. That your keys make the record that you meant is only tested.
-- **Your marks** (src/marking.stet, src/review.stet). The review marks every record: right just when a chain of contacts in the ground runs its way, and wrong just when one runs the other way. It lists as missed just the lines of the ground's diagram that your records don't imply, so if it lists none, you have the ground's whole order.
-- **Fairness** (the same files). A record is marked wrong only if the opposite holds in every history that could have left those layers, the real one included. A link is called missed or dug away only if it holds in every such history.
-- **Lost evidence** (src/review.stet). The review has every contact that you dug away entirely and that your records don't imply, with just the squares where it was, and every find that you dug away unbagged. It has no others. That each is listed only once is only tested.
-- **The review is of your dig** as it stands (src/app.stet). Putting it on the screen is only tested.
-- **A diagram's lines** (src/order.stet). The links that are chosen for drawing give exactly the order that you recorded, or that the ground shows, and none is a shortcut past another deposit. Lettering and drawing them is only tested.
-- **"Not before"** (src/dig.stet) is the date of the latest coin that you've bagged from a deposit, or from any that your records now put beneath it. If your records are true, it's never later than the deposit. Showing it is only tested.
-- **Digging** (src/dig.stet). A deposit has a letter just when you've dug down to it. Each find in your bag came from the deposit on its label, and is bagged once. Stripping takes nothing but the deposit underfoot, and takes all that shows of it, except for the natural gravel and the squares where it has just uncovered a find. The counts that it reports are only tested.
-- **Finds** (src/dig.stet, src/app.stet). No command throws out a find unless it was already uncovered, so stripping stops at every find that it uncovers. That an uncovered find is drawn, and that no single key both uncovers a find and loses it, are only tested.
-- **Edges** (src/edge.stet). An edge shows an order just when one of its deposits rests directly on the other at that very edge, however thick the upper one is. That holds all along the stretch that you follow. You always get an edge if the deposit underfoot meets another. Which edge you walk along, and the words, are only tested.
-- **Verdicts on strips** (src/edge.stet, src/digging.stet, src/review.stet). Each entry is one of your strips, with the verdict, the deposits and the squares that the ground just before it calls for. A deposit is counted as stripped too soon, and has such an entry, just if an edge could have warned you at one of its strips. What's said to have lain on it is later in every history that could have left those layers, and the latest deposit that's left is always in turn. Which strip of a run an entry stands for, the order of the entries and showing them are only tested.
-- **What's judged** (src/app.stet). Each strip keeps the dig as it stood just before, and no later command changes what was kept. No other command is judged, and nor is `x` on the gravel.
-- **The question before a strip** (src/app.stet, src/dig.stet) is asked just when your records put a deposit that still shows over the one underfoot, unless that's the gravel. It has just those deposits, and asking digs nothing. Its words, the order of its letters and the keys that answer it are only tested.
-- **Ticks** (src/dig.stet). A deposit is ticked just when no square shows it, so what's buried has no bearing. One that you can walk onto is never ticked, one that you've dug all away always is, and the natural gravel never is. Putting the tick in the list is only tested.
+The proofs are about what the program works out. That each key does the right job, and that the screen shows the answers truly, is only tested. Nor do the proofs rule out a panic, which is an internal error.
 
-The proofs cover calls that return. They don't rule out a panic.
+- **The ground** (src/site.stet). No deposit on any site contains a coin made after it was laid down, and no deposit lies over a later one.
+- **Your records** (src/diagram.stet) never make a circle. A record is refused only if it would close one, and a refusal changes none of the others.
+- **Your marks** (src/marking.stet, src/review.stet). A contact is where one deposit rests directly on another. Each record is marked right just when a chain of contacts runs its way, and wrong just when one runs the other way. The missed links are just the lines of the ground's diagram that your records don't imply. If there are none, you have the ground's whole order.
+- **Fairness** (the same files). A record is marked wrong only if it's false in every history that could have left those layers, the real one included. A link is called missed or dug away only if it's true in every such history.
+- **Lost evidence** (src/review.stet). The review has every contact that you dug away entirely and that your records don't imply, with just the squares where it was. It has every find that you dug away unbagged, and no other losses. That each is listed only once is only tested.
+- **The review** (src/app.stet) is always of your dig as it stands.
+- **A diagram's lines** (src/order.stet) give exactly the order that you recorded, or that the ground shows. None is a shortcut past another deposit.
+- **"Not before"** (src/dig.stet) is the date of the latest coin that you've bagged from a deposit, or from any that your records now put beneath it. If your records are true, it's never later than the deposit.
+- **Letters and labels** (src/dig.stet). A deposit has a letter just when you've dug down to it. Each find in your bag came from the deposit on its label, and is bagged once.
+- **Stripping** (src/dig.stet) takes nothing but the deposit underfoot. It takes all that shows of it, except in squares where it has just uncovered a find, and it never takes the natural gravel. The counts that it reports are only tested.
+- **Finds** (src/dig.stet, src/app.stet). A scrape or a strip throws out only finds that were already uncovered. That doesn't mean that you saw them: if you hold a key or type ahead, one stroke can uncover a find and the next can throw it out, even before it's drawn.
+- **Edges** (src/edge.stet). All along the stretch that you follow, an edge shows an order just when one of its deposits rests directly on the other there, however thick the upper one is. You always get an edge if the deposit underfoot meets another. Which edge you get is only tested.
+- **What's judged** (src/app.stet). A strip is judged by the ground just before it, and nothing that you do later changes that. Only strips are judged, and `x` on the gravel isn't one.
+- **Verdicts on strips** (src/edge.stet, src/digging.stet, src/review.stet). Each entry in Digging is one of your strips, with the verdict and the squares that the table above gives. A deposit counts as stripped too soon, and has such an entry, just when an edge could have warned you at one of its strips. What's said to have lain on it really is later, and the latest deposit that's left is always in turn. The order of the entries is only tested, and so is which strip an entry stands for when you strip a deposit several times running.
+- **The question before a strip** (src/app.stet, src/dig.stet) is asked just when your records put a deposit that still shows over the one underfoot, unless you're on the gravel. It names just those deposits, and asking digs nothing.
+- **Ticks** (src/dig.stet). A deposit is ticked just when no square shows it. So one that you can walk onto is never ticked, one that you've dug all away always is, and the natural gravel never is. A ticked deposit may still be almost all buried, as when you've only scraped through one square of it.
 
 ## What's only tested
-No proof reaches the keys or the screen.
+- That an uncovered find is drawn, and that no single key both uncovers a find and loses it (src/view.tests).
 - That the screen gives away nothing that's still buried. Generated digs are typed again on a twin site, which has what was uncovered, but other years, another order of events, and other deposits and finds below. Text and colors have to match after every move (src/buried.tests).
 - That no verdict on a strip shows before the review. The twin sites check that too, since a verdict depends on what's buried.
 - That the diagrams are drawn truly. They're read back, line by line, from beside the trench, the notebook and the review, with 15 deposits, which is the most that a site has. The tallest and widest are read by scrolling at 80 by 22 (src/view.tests).
