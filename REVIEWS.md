@@ -1,5 +1,25 @@
 # Reviews
 
+## 2027-01-09, of 927c184
+This is a second review of the same code, which looked where the one below didn't. It found one bug, and one more gap for the owner. The three questions below are still open.
+
+### Bug
+1. **On a terminal with 16 colors, the gravel and the loam look the same, and five deposits have no texture.**
+   - **Input:** `env -u COLORTERM TERM=xterm tmp/main 2`, and then `x`. `TERM=screen`, `tmux` and `linux` give the same colors.
+   - **Right answer:** She can tell H (river gravel) from I (dumped loam) and see the edge between them, as she can with 256 colors or with `NO_COLOR=1`. SPEC.md has her follow the edges of deposits, README.md asks only for a terminal of 80 by 22, and src/material.stet says that "each deposit can be told by its texture, with or without color".
+   - **What it did:** It drew both as yellow on the same yellow (SGR 33 on 43). In rows 5 to 7 of the trench they make one blank patch that has two letters and no edge, and their samples in the list are alike. In the review's Section, they're one layer. Each of sites 1 to 3,000 has both deposits.
+   - The brick floor, the flagstone floor and the stone wall are also drawn in their own background color, so they're blank too. On any of the five, the stretch that `e` follows doesn't show. Go on with `e` `e`: the message says that the brick floor peels away from the wall, but the six squares that should stand out are red on red, like the rest of the floor.
+
+### For the owner to decide
+1. **A diagram can contradict the ground, and have "0 wrong records".** On site 2, press `x`, `r` `e` `j`, `r` `j` `g`, `v` `y`. Her diagram has the chalk floor over the cinders over the bottle pit, but the ground shows that pit cut into that floor. So one of her two records is false in every possible history. Both are listed under "the ground can't say which came first", and G over E is only called missed, as if she had left it out. This follows NOTES.md, where each record is judged alone. Should the review say that a chain of her records runs against the ground?
+
+### What was tried
+- 200 random digs in the built program at 80 by 22, against a separate model of the ground. It read back all 2,976 maps and sentences in Dug away, each year, letter and coin in Real history, and each cell of all 14 rows of the Section. Nothing differed, and nothing was cut off.
+- The colors of all 19 materials with 256 and with 16 colors. Also `NO_COLOR`, `TERM=dumb`, no `TERM`, and `LANG=C`.
+- Sequences that end in one of the program's letters, or could be taken for its keys: the keypad, rxvt's arrows, the Linux console's F1, mouse and focus reports, and a terminal's replies. None dug or changed anything. Nor did Ctrl-S, Ctrl-D or Ctrl-\.
+- SIGTERM, SIGHUP, SIGINT and SIGQUIT in the middle of a record. Each ends the program at once, and leaves the full screen. Closing the terminal ends it too.
+- Walking beside the diagram at 120 columns after a visit to the `d` page, typing in a window that's too small while a record is half made, and a review resized from 400 by 150 to 1 by 1 and then to 80 by 22.
+
 ## 2027-01-09, of 48b6a57
 No bug was found. Three named gaps could hurt a student, and are for the owner to decide.
 
