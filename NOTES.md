@@ -18,6 +18,7 @@
 12. Nothing that I dig, record or erase later changes the verdict on a strip, or its picture.
 13. A deposit that I can still walk onto is never ticked.
 14. A deposit that I've dug all away is always ticked.
+15. I can tell any two deposits apart, with 256 colors, 16 or none.
 
 ## Other rules
 - The ground reveals that one deposit lies directly on another in some square, and whatever follows from a chain of such contacts. Coins give no order, since an old coin can be dropped at any later time.
@@ -28,6 +29,7 @@
 - A site has at least one die and one coin.
 - On about one site in 200, a pit has dug a whole deposit away. It's in the real history, but not in the ground's diagram.
 - An edge shows an order just when one of its deposits rests directly on the other at that very edge, however thick the upper one is. Any other edge says "you can't tell from here which is later", whether the two only meet or have a third between them.
+- The stretch that `e` follows stands out on any deposit, with 256 colors, 16 or none.
 - The first stroke at a find uncovers it. The next, by scraping or stripping, throws it out unless it's been bagged.
 - Stripping names the deposits that are new, but not what the stripped one lay on.
 - The natural gravel can't be dug. There `x` isn't a strip, so it's never judged and never asks.

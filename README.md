@@ -6,7 +6,7 @@ An excavation trainer for the terminal. It invents a tavern's history of floors,
     tmp/main        # a random site
     tmp/main 2      # site 2, which is the same for everyone
 
-It needs a terminal of at least 80 by 22. From 120 columns on, your diagram grows beside the trench.
+It needs a terminal of at least 80 by 22, with 256 colors, 16 or none. From 120 columns on, your diagram grows beside the trench.
 
 | Key | Does |
 |-|-|
@@ -75,6 +75,7 @@ The proofs are about what the program works out. That each key does the right jo
 - That the list has the same ticks beside the trench, beside the diagram and under it (src/view.tests).
 - That the screen shows the dates (src/view.tests), and the marks and the map of each loss (src/review_view.tests), as they were worked out.
 - That Digging shows each entry, its sentence and the trench that you saw, whatever you did later. It's read back at 80 by 22, with hundreds of entries and with the longest sentence (src/review_view.tests).
+- That each material shows a texture of its own with 256 colors, 16 or none, that a followed stretch stands out on it, and that nothing on a page is drawn in its own background color. The screen is read back from a terminal emulator (src/palettes.tests).
 - That a message or a question is shown whole at 80 by 22, and that no key but Ctrl-C ends the dig or leaves the review without asking (src/view.tests).
 - What a scrape says, the real history and the section, on a hand-made site.
 - That every tavern has floors, pits, repairs and ash, and fits on the screen.
