@@ -1,7 +1,12 @@
 // A key that's held repeats faster than she can see what it uncovers.
+import random
 import extra/term_ui as ui
 import ./app { App }
+import ./dig { Dig, Place }
+import ./history { SiteNumber }
 import ./keyboard { frame_after }
+import ./samples { Actions }
+import ./square { all_squares }
 
 // The smallest screen after these keys, with its rows joined so that a message is found wherever it
 // wraps.
@@ -56,4 +61,32 @@ test "a find in another square doesn't hold her up" {
   var state = App.new(7)
   expect screen_of(edit state, "x").contains("You stop at 2 finds")
   expect screen_of(edit state, "x").contains("You take 106 buckets of H (flagstone floor) away.")
+}
+
+test "no run of Space and x loses a find that it uncovered" (
+  number: SiteNumber,
+  actions: Actions,
+  seed: u32,
+) {
+  set_time_limit(180s)
+  var before = Dig.new(history.invent(number)), rng = random.new(seed)
+  for action in actions { samples.act(edit before, action) }
+
+  // She stands where there's a find, or was one.
+  over_finds =
+    all_squares.filter(square => before.site.column(square).any(spit => spit.find is not none))
+  before.walk_to(rng.choice(over_finds) else panic("every site has finds"))
+
+  mixed = List.filled_by(30, _ => if rng.chance(0.5) { " " } else { "x" }).join("")
+  for keys in [" ".repeat(30), "x".repeat(30), mixed] {
+    var state = App.of(number, before)
+    _ = screen_of(edit state, keys)
+    for square in all_squares {
+      for level in state.dig.level(square) + 1..=before.level(square) {
+        if before.site.column(square)[level].find is none { continue }
+        was_shown = level == before.level(square) and before.showing_find(square) is not none
+        expect was_shown or before.is_bagged(Place { square, level })
+      }
+    }
+  }
 }
