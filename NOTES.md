@@ -19,6 +19,7 @@
 13. A deposit that I can still walk onto is never ticked.
 14. A deposit that I've dug all away is always ticked.
 15. I can tell any two deposits apart, with 256 colors, 16 or none.
+16. Holding down Space or `x` never loses a find that it uncovered.
 
 ## Other rules
 - The ground reveals that one deposit lies directly on another in some square, and whatever follows from a chain of such contacts. Coins give no order, since an old coin can be dropped at any later time.
@@ -30,7 +31,8 @@
 - On about one site in 200, a pit has dug a whole deposit away. It's in the real history, but not in the ground's diagram.
 - An edge shows an order just when one of its deposits rests directly on the other at that very edge, however thick the upper one is. Any other edge says "you can't tell from here which is later", whether the two only meet or have a third between them.
 - The stretch that `e` follows stands out on any deposit, with 256 colors, 16 or none.
-- The first stroke at a find uncovers it. The next, by scraping or stripping, throws it out unless it's been bagged.
+- The first stroke at a find uncovers it. The next, by scraping or stripping, throws it out unless it's been bagged. But if it's uncovered where she stands, Space and `x` dig nothing until she has pressed some other key. Such an `x` isn't a strip, so it's never judged and never asks.
+- Nothing can tell what she really saw, so for rule 10 an uncovered find counts as shown once she has pressed some other key. Any will do, even one that has no job. The `y` that confirmed the strip doesn't count, and nor does a paste, or a key in a window that's too small.
 - Stripping names the deposits that are new, but not what the stripped one lay on.
 - The natural gravel can't be dug. There `x` isn't a strip, so it's never judged and never asks.
 - A strip is judged by the ground just before it, whatever she has recorded or looked at. It's too soon if any edge of any patch of the deposit would have shown another lying on it, even a square that was left at a find. Otherwise it's not marked if some of the deposit was still buried, and in turn if none was.

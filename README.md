@@ -28,6 +28,11 @@ An edge shows an order only where one deposit rests directly on the other. Two d
 
 A pit's side gives no order. Only what its fill rests on does. So on about one site in 2,000, a pit cuts a layer and yet a true record of that is marked neither right nor wrong, as with the cess pit and the burnt thatch on site 1625.
 
+## Finds
+The first stroke at a find only uncovers it. If that's in the square where you stand, Space and `x` dig nothing until you've pressed some other key, so holding either down never loses a find that it uncovered. Such an `x` isn't a strip, so it's never judged and never asks. A find that's uncovered in another square doesn't hold you up.
+
+After any other key, a stroke throws out a find that you haven't bagged. The program can't tell what you really saw, so other keys that are typed ahead, such as `x` `f` `x`, can still lose a find before it's drawn.
+
 ## Ticks
 A `✓` in the list of deposits means that you've dug away all that shows of one. A single square that's left standing at a find holds the tick back, bagged or not, and the natural gravel is never ticked. A ticked deposit keeps its letter and its date, and you can still name it in a record.
 
@@ -59,15 +64,16 @@ The proofs are about what the program works out. That each key does the right jo
 - **"Not before"** (src/dig.stet) is the date of the latest coin that you've bagged from a deposit, or from any that your records now put beneath it. If your records are true, it's never later than the deposit.
 - **Letters and labels** (src/dig.stet). A deposit has a letter just when you've dug down to it. Each find in your bag came from the deposit on its label, and is bagged once.
 - **Stripping** (src/dig.stet) takes nothing but the deposit underfoot. It takes all that shows of it, except in squares where it has just uncovered a find, and it never takes the natural gravel. The counts that it reports are only tested.
-- **Finds** (src/dig.stet, src/app.stet). A scrape or a strip throws out only finds that were already uncovered. That doesn't mean that you saw them: if you hold a key or type ahead, one stroke can uncover a find and the next can throw it out, even before it's drawn.
+- **Finds** (src/dig.stet, src/app.stet). A scrape or a strip throws out only finds that were already uncovered. That doesn't mean that you saw them, if you type ahead.
 - **Edges** (src/edge.stet). All along the stretch that you follow, an edge shows an order just when one of its deposits rests directly on the other there, however thick the upper one is. You always get an edge if the deposit underfoot meets another. Which edge you get is only tested.
 - **What's judged** (src/app.stet). A strip is judged by the ground just before it, and nothing that you do later changes that. Only strips are judged, and `x` on the gravel isn't one.
 - **Verdicts on strips** (src/edge.stet, src/digging.stet, src/review.stet). Each entry in Digging is one of your strips, with the verdict and the squares that the table above gives. A deposit counts as stripped too soon, and has such an entry, just when an edge could have warned you at one of its strips. What's said to have lain on it really is later, and the latest deposit that's left is always in turn. The order of the entries is only tested, and so is which strip an entry stands for when you strip a deposit several times running.
-- **The question before a strip** (src/app.stet, src/dig.stet) is asked just when your records put a deposit that still shows over the one underfoot, unless you're on the gravel. It names just those deposits, and asking digs nothing.
+- **The question before a strip** (src/app.stet, src/dig.stet) is asked just when your records put a deposit that still shows over the one underfoot, unless you're on the gravel or your trowel is stopped at a find. It names just those deposits, and asking digs nothing.
 - **Ticks** (src/dig.stet). A deposit is ticked just when no square shows it. So one that you can walk onto is never ticked, one that you've dug all away always is, and the natural gravel never is. A ticked deposit may still be almost all buried, as when you've only scraped through one square of it.
 
 ## What's only tested
 - That an uncovered find is drawn, and that no single key both uncovers a find and loses it (src/view.tests).
+- That no run of Space and `x` loses a find that it uncovered, and that any other key lets you dig on (src/held_keys.tests).
 - That the screen gives away nothing that's still buried. Generated digs are typed again on a twin site, which has what was uncovered, but other years, another order of events, and other deposits and finds below. Text and colors have to match after every move (src/buried.tests).
 - That no verdict on a strip shows before the review. The twin sites check that too, since a verdict depends on what's buried.
 - That the diagrams are drawn truly. They're read back, line by line, from beside the trench, the notebook and the review, with 15 deposits, which is the most that a site has. The tallest and widest are read by scrolling at 80 by 22 (src/view.tests).

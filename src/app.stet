@@ -4,6 +4,7 @@ import ./edge { Reading, Stretch }
 import ./history { SiteNumber }
 import ./order { DepositId, Link }
 import ./review { Review }
+import ./site { Find }
 import ./square { Direction, Square }
 import ./words { describe }
 
@@ -36,6 +37,9 @@ pub type App {
   pub prompt: Prompt? = none,
   // The length of edge that she has just followed. It's dropped when she moves or digs.
   pub readonly stretch: Stretch? = none,
+  // The find that her last stroke uncovered where she stands. A held key repeats before she can see
+  // it, so Space and x dig nothing until some other key lifts the trowel.
+  pub readonly under_trowel: Find? = none,
   // Once there's a review the dig is over, since she has seen the answers.
   pub readonly review: Review? = none,
   pub bookmark: Bookmark = Bookmark {},
@@ -78,12 +82,17 @@ pub fn App.walk(edit self, direction: Direction) {
   @dig.walk(direction)
 }
 
+pub fn App.lift_trowel(edit self) { @under_trowel = none }
+
 pub fn App.scrape(edit self) {
   require @review is none
+
+  if @under_trowel is some(find) { return @say_trowel_is_on(find) }
 
   @stretch = none
   (before, known) = (@dig.top(@dig.position), @dig.seen.deposits.size)
   stroke = @dig.scrape()
+  @under_trowel = @dig.showing_find(@dig.position)
   after = @dig.top(@dig.position)
   match stroke {
     :at_bottom => @say_natural()
@@ -126,11 +135,15 @@ spec fn App.has_stripped_since(self, before: App) -> Bool {
 pub fn App.ask_or_strip(edit self) {
   require @review is none
 
-  claim if goes_against_diagram(old @dig) {
+  claim if old @under_trowel is not none {
+    identical(self, App { ..old self, message: @message })
+  } else if goes_against_diagram(old @dig) {
     identical(self, App { ..old self, prompt: :strip })
   } else {
     @prompt is none and @has_stripped_since(old self)
   }
+
+  if @under_trowel is some(find) { return @say_trowel_is_on(find) }
 
   is_diggable = @dig.level(@dig.position) > 0
   if is_diggable and not @dig.showing_over(@dig.top(@dig.position)).is_empty() {
@@ -153,6 +166,7 @@ pub fn App.strip(edit self) {
   (deposit, known) = (@dig.top(@dig.position), @dig.seen.deposits.size)
   @before_strips.push(Frozen.of(@dig))
   stripped = @dig.strip()
+  @under_trowel = @dig.showing_find(@dig.position)
   @say("You take {stripped.spits.with_noun("bucket", "buckets")} of {@name(deposit)} away.")
   uncovered = @dig.seen.deposits[known..].map(new => "{@letter(new)}")
   if not uncovered.is_empty() { @add("New: {words.listed(uncovered)}.", :good) }
@@ -264,6 +278,10 @@ fn App.erase(edit self, link: Link) {
 pub fn App.finish(edit self) {
   @prompt = none
   @review = Review.of(@dig, @before_strips)
+}
+
+fn App.say_trowel_is_on(edit self, find: Find) {
+  @say("Your trowel is on {describe(find)}. Bag it with b.", :good)
 }
 
 fn App.say_natural(edit self) {

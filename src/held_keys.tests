@@ -5,7 +5,8 @@ import ./app { App }
 import ./dig { Dig, Place }
 import ./history { SiteNumber }
 import ./keyboard { frame_after }
-import ./samples { Actions }
+import ./samples { Actions, at, die, shilling, small_site }
+import ./site { Deposit }
 import ./square { all_squares }
 
 // The smallest screen after these keys, with its rows joined so that a message is found wherever it
@@ -61,6 +62,64 @@ test "a find in another square doesn't hold her up" {
   var state = App.new(7)
   expect screen_of(edit state, "x").contains("You stop at 2 finds")
   expect screen_of(edit state, "x").contains("You take 106 buckets of H (flagstone floor) away.")
+}
+
+// On the small site, she has taken off the soil and stands on the clay floor (B), over the
+// shilling.
+fn over_the_shilling() -> App {
+  var state = App.of(1, Dig.new(small_site()))
+  _ = screen_of(edit state, "xh")
+  state
+}
+
+const on_the_shilling = "Your trowel is on a shilling of James I, dated 1605. Bag it with b."
+
+test "any other key lets her dig on, even one that has no job" {
+  var state = over_the_shilling()
+
+  // The escapes are Esc, Page Up, F5, Shift-Left and Ctrl-Y.
+  other = each(
+    "z",
+    "X",
+    "y",
+    "\r",
+    "\t",
+    "\x1b",
+    "\x1b[5~",
+    "\x1b[15~",
+    "\x1b[1;2D",
+    "\x19",
+    "hl",
+    "dd",
+    "??",
+    "r ",
+  )
+  _ = screen_of(edit state, each(" ", "x") + other)
+  _ = screen_of(edit state, each(" ", "x"))
+  expect state.dig.level(state.dig.position) == 0
+}
+
+test "a paste, a change of focus or a key in a small window doesn't let her dig on" {
+  var state = over_the_shilling(), small = ui.Session.new((79, 22))
+  _ = screen_of(edit state, " \x1b[200~f\x1b[201~\x1b[I")
+  _ = frame_after(edit small, edit state, "f")
+  expect screen_of(edit state, " ").contains(on_the_shilling)
+}
+
+test "the y that confirms a strip doesn't let her dig on, and the next x doesn't ask" {
+  var state = over_the_shilling()
+  expect screen_of(edit state, "rdbx").contains("Strip anyway?")
+  expect screen_of(edit state, "yx").contains(on_the_shilling) and state.prompt is none
+  expect state.before_strips.size == 2
+}
+
+test "a strip that throws one find out stops at the next one down" {
+  var site = small_site()
+  site.begin(Deposit { material: :green_cess, laid: 1650 })
+  for find in [shilling, die] { site.heap(at(11, 7), find) }
+  var state = App.of(1, Dig.new(site))
+  expect screen_of(edit state, "xfx").contains("You throw out 1 unbagged find!")
+  expect screen_of(edit state, "x").contains(on_the_shilling)
 }
 
 test "no run of Space and x loses a find that it uncovered" (

@@ -240,7 +240,7 @@ test "an entry shows the trench that she saw, and reads as if she had stopped th
   var expected = List<Reading>(), last_stripped: DepositId? = none
   for _ in 0..rng.below(25) {
     move = moves[rng.below(moves.size)]
-    if move == "x" and state.dig.level(state.dig.position) > 0 {
+    if move == "x" and state.dig.level(state.dig.position) > 0 and state.under_trowel is none {
       // This is the review of a dig with just the one strip.
       var alone = App.of(number, state.dig)
       alone.strip()
@@ -292,7 +292,11 @@ test "each of hundreds of entries can be read whole" {
       )
     }
 
-    while state.letter(state.dig.top(square)) == 'A' { state.scrape() }
+    while state.letter(state.dig.top(square)) == 'A' {
+      state.lift_trowel()
+      state.scrape()
+    }
+
     while state.dig.level(square) > 0 {
       names.push(state.name(state.dig.top(square)))
       state.strip()

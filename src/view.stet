@@ -35,6 +35,7 @@ pub fn show(edit app: App) {
     if columns < min_columns or rows < min_rows { return too_small() }
 
     ui.label("Digging the Tavern Floor · site {app.number}", style: heading)
+    trowel_keys(edit app)
     prompt_keys(edit app)
     if app.review is not none { return review_page(edit app) }
 
@@ -164,6 +165,15 @@ fn question(app: App, prompt: Prompt) -> Text {
     :new_site => "Start on a new site? This review isn't saved. (y/n)"
     :quit => "Quit? The dig isn't saved. (y/n)"
   }
+}
+
+// Any key but a stroke lifts the trowel, even one that has no job. This goes before the key's job,
+// since the y that confirms a strip may put the trowel on a find.
+fn trowel_keys(edit app: App) {
+  ui.intercept_keys(event => {
+    if event is :key(_, _) and event is not :key(:char(' ' | 'x'), :plain) { app.lift_trowel() }
+    false
+  })
 }
 
 // An open prompt takes every key but Ctrl-C and its kind, so that a letter can't dig.

@@ -93,12 +93,12 @@ test "a date falls back when the record that gave it is erased" {
 }
 
 test "a coin dates nothing unless it's bagged" {
-  expect not screen_after(each("xh ", "xh  ")).contains("clay floor           1605")
+  expect not screen_after(each("xh ", "xh f ")).contains("clay floor           1605")
 }
 
 test "she's told when she throws a find away" {
-  expect screen_after("xh  ").contains("spoil heap")
-  expect screen_after("xhxx").contains("You throw out 1 unbagged find!")
+  expect screen_after("xh f ").contains("spoil heap")
+  expect screen_after("xhxfx").contains("You throw out 1 unbagged find!")
 }
 
 test "stripping takes all that shows of the deposit, however thick it is" {
@@ -136,10 +136,10 @@ test "each uncovered find is drawn, and no key loses any other" (number: SiteNum
 
 test "on the smallest screen, a long message still says what she threw away" {
   var stripped = App.new(4), scraped = App.new(11)
-  expect screen_of(edit stripped, "hhhhhhhhhkk  x", (80, 22))
+  expect screen_of(edit stripped, "hhhhhhhhhkk  fx", (80, 22))
     .replace("\n", " ")
     .contains("You throw out 1 unbagged find!")
-  expect screen_of(edit scraped, "hk     ", (80, 22))
+  expect screen_of(edit scraped, "hk    f ", (80, 22))
     .replace("\n", " ")
     .contains("a crown of the Commonwealth, dated 1649.")
 }
@@ -362,7 +362,7 @@ const down = "\x1b[B"
 test "the review maps each contact and find that she dug away unrecorded" {
   expect screen_after(to_dug_away).contains("You dug nothing away unrecorded.")
 
-  keys = "xrabrach  {to_dug_away}"
+  keys = "xrabrach f {to_dug_away}"
   contact = screen_after(keys)
   expect contact.contains("A (garden soil) lay directly on D (grey ash) here.")
   expect contact.count("│· · ::::::· ") == 3
@@ -733,9 +733,9 @@ test "whatever she's told as she digs through a find is shown whole" (number: Si
     dig.walk_to(square)
     var state = App.of(number, dig)
     while state.dig.level(square) > 0 and state.dig.showing_find(square) is none { state.scrape() }
-    for key in [" ", "x", "b", "e"] {
+    for keys in [" ", "x", "f ", "fx", "b", "e"] {
       var branch = copy state
-      expect_whole_message(edit branch, key, columns)
+      expect_whole_message(edit branch, keys, columns)
     }
   }
 }
@@ -845,7 +845,7 @@ test "with the whole site stripped, all but the gravel is ticked" {
 test "a deposit that no longer shows is ticked until she uncovers more of it" {
   // She strips the clay (B), and leaves what's under the ash (D).
   var state = App.of(1, Dig.new(small_site()))
-  expect marks_after(edit state, "xhxx") == ("AB", "E")
+  expect marks_after(edit state, "xhxfx") == ("AB", "E")
   expect marks_after(edit state, "hhhhhhkkk") == ("AB", "D")
   expect marks_after(edit state, " h") == ("A", "D")
   expect marks_after(edit state, "l ") == ("AB", "E")

@@ -33,6 +33,9 @@ fn read_widest_notebook(terminal: net.Conn, edit screen: tui.Pane) {
   type_keys(terminal, edit screen, "d")
 }
 
+// The z has no job, but lets the next stroke throw out a find that this one uncovers.
+fn strokes(key: Str, count: Size) -> Text { "{key}z".repeat(count) }
+
 // Starts the program on site 2, and has `keys` type into it until there's a review.
 fn play<E>(keys: fn(net.Conn, edit tui.Pane) fails E) {
   program = settings.program("PROGRAM") else panic("PROGRAM isn't set")
@@ -62,7 +65,7 @@ fn record_every_pair(terminal: net.Conn, edit screen: tui.Pane) {
 
   type_keys(terminal, edit screen, "k".repeat(14))
   for _ in 0..14 {
-    type_keys(terminal, edit screen, "h".repeat(22) + "{"x".repeat(12)}l".repeat(22) + "j")
+    type_keys(terminal, edit screen, "h".repeat(22) + "{strokes("x", 12)}l".repeat(22) + "j")
   }
 
   // The list is at its longest, and all of it is ticked but the gravel.
@@ -87,9 +90,9 @@ fn strip_square_by_square(terminal: net.Conn, edit screen: tui.Pane) {
   type_keys(terminal, edit screen, "k".repeat(14) + "h".repeat(22))
   for square in all_squares {
     soil = site.column(square).filter(spit => spit.deposit == site.deposits.size - 1)
-    strokes = soil.size + soil.count(spit => spit.find is not none)
+    scrapes = soil.size + soil.count(spit => spit.find is not none)
     onward = if square.x == 21 { "h".repeat(21) + "j" } else { "l" }
-    type_keys(terminal, edit screen, " ".repeat(strokes) + "x".repeat(12) + onward)
+    type_keys(terminal, edit screen, strokes(" ", scrapes) + strokes("x", 12) + onward)
   }
 
   terminal.add("vy".bytes)
