@@ -18,15 +18,15 @@ const keys: List<(Text, Text)> = [
   ("e", "Follow this deposit's edge. Press it again to go further."),
   ("f, b", "Go to the nearest coin ($) or die (⚄), and bag it."),
   ("r, u", "Record what lies over what, or erase it: r, c, d is C over D."),
-  ("d", "See your sequence diagram, your records and your finds."),
-  ("v", "End the dig, and compare your diagram with the real history."),
+  ("d, v", "See your diagram and finds, or end the dig and see the review."),
 ]
 
 const advice = "A ✓ in the list means that you've dug away all that shows of a deposit. "
   + "It goes if you uncover more. "
-  + "Your trowel stops at a find, but the next stroke throws it out. A deposit can't be "
-  + "older than a coin in it, but may be much younger. If the ground can't show an order, "
-  + "you won't be marked on it."
+  + "If you uncover a find underfoot, Space and x dig nothing until you press another key. "
+  + "After that, a stroke throws out an unbagged find. "
+  + "A deposit can't be older than a coin in it, but may be much younger. "
+  + "If the ground can't show an order, you won't be marked on it."
 
 pub fn show() {
   ui.scroll("help", () => ui.column(gap: 1, padding: (1, 0), () => {

@@ -428,6 +428,13 @@ test "the help says what a tick means" {
   expect page.contains("It goes if you uncover more.")
 }
 
+test "the help says when Space and x stop at a find" {
+  var state = App.new(1)
+  page = screen_of(edit state, "?", (80, 22)).words().list().join(" ")
+  expect page.contains("find underfoot, Space and x dig nothing until you press another key.")
+  expect page.contains("After that, a stroke throws out an unbagged find.")
+}
+
 // The small site's surface over a different past: the brick is older than the clay, the years are
 // later, there's a pit beneath the floors and the finds are elsewhere.
 fn lookalike_site() -> Site {
