@@ -64,7 +64,7 @@ The proofs are about what the program works out. That each key does the right jo
 - **"Not before"** (src/dig.stet) is the date of the latest coin that you've bagged from a deposit, or from any that your records now put beneath it. If your records are true, it's never later than the deposit.
 - **Letters and labels** (src/dig.stet). A deposit has a letter just when you've dug down to it. Each find in your bag came from the deposit on its label, and is bagged once.
 - **Stripping** (src/dig.stet) takes nothing but the deposit underfoot. It takes all that shows of it, except in squares where it has just uncovered a find, and it never takes the natural gravel. The counts that it reports are only tested.
-- **Finds** (src/dig.stet, src/app.stet). A scrape or a strip throws out only finds that were already uncovered. That doesn't mean that you saw them, if you type ahead.
+- **Finds** (src/dig.stet, src/app.stet). A scrape or a strip throws out only finds that were already uncovered. A stroke stops your trowel just when it uncovers a find where you stand, and a stopped trowel digs nothing and asks nothing. A find that it uncovers elsewhere is out of reach until you move. Which keys free the trowel is only tested, and other keys that are typed ahead can still lose a find that you never saw.
 - **Edges** (src/edge.stet). All along the stretch that you follow, an edge shows an order just when one of its deposits rests directly on the other there, however thick the upper one is. You always get an edge if the deposit underfoot meets another. Which edge you get is only tested.
 - **What's judged** (src/app.stet). A strip is judged by the ground just before it, and nothing that you do later changes that. Only strips are judged, and `x` on the gravel isn't one.
 - **Verdicts on strips** (src/edge.stet, src/digging.stet, src/review.stet). Each entry in Digging is one of your strips, with the verdict and the squares that the table above gives. A deposit counts as stripped too soon, and has such an entry, just when an edge could have warned you at one of its strips. What's said to have lain on it really is later, and the latest deposit that's left is always in turn. The order of the entries is only tested, and so is which strip an entry stands for when you strip a deposit several times running.

@@ -82,10 +82,47 @@ pub fn App.walk(edit self, direction: Direction) {
   @dig.walk(direction)
 }
 
+// Whether no stroke can touch this square before she presses some other key. Her trowel is stopped,
+// or she's on the gravel, or the square shows a later deposit than any that's left where she
+// stands.
+spec fn App.is_out_of_reach(self, square: Square) -> Bool {
+  @under_trowel is not none
+    or @dig.level(@dig.position) == 0
+    or @dig.top(square) > @dig.top(@dig.position)
+}
+
+// Whether each find that's been uncovered since `before` is out of reach, and each square that was
+// out of reach is untouched and still so. Then no run of strokes loses a find that it uncovered.
+spec fn App.has_kept_finds_safe(self, before: App) -> Bool {
+  every square: Square {
+    (if @dig.has_uncovered_find(before.dig, square) { @is_out_of_reach(square) })
+      and if before.is_out_of_reach(square) {
+        @is_out_of_reach(square) and @dig.level(square) == before.dig.level(square)
+      }
+  }
+}
+
+// Whether her trowel is stopped just if a find has been uncovered underfoot since `before`.
+spec fn App.has_stopped_at_new_find(self, before: App) -> Bool {
+  @under_trowel
+    == if @dig.has_uncovered_find(before.dig, @dig.position) {
+      @dig.showing_find(@dig.position)
+    } else {
+      none
+    }
+}
+
 pub fn App.lift_trowel(edit self) { @under_trowel = none }
 
 pub fn App.scrape(edit self) {
   require @review is none
+
+  claim @has_kept_finds_safe(old self)
+  claim if old @under_trowel is not none {
+    identical(self, App { ..old self, message: @message })
+  } else {
+    @has_stopped_at_new_find(old self)
+  }
 
   if @under_trowel is some(find) { return @say_trowel_is_on(find) }
 
@@ -135,6 +172,7 @@ spec fn App.has_stripped_since(self, before: App) -> Bool {
 pub fn App.ask_or_strip(edit self) {
   require @review is none
 
+  claim @has_kept_finds_safe(old self)
   claim if old @under_trowel is not none {
     identical(self, App { ..old self, message: @message })
   } else if goes_against_diagram(old @dig) {
@@ -158,6 +196,9 @@ pub fn App.strip(edit self) {
   require @review is none
 
   claim @has_stripped_since(old self)
+  claim if old @under_trowel is none {
+    @has_stopped_at_new_find(old self) and @has_kept_finds_safe(old self)
+  }
 
   @prompt = none
   if @dig.level(@dig.position) == 0 { return @say_natural() }

@@ -45,8 +45,10 @@ pub type Dig {
     every earlier in 0..later { @bag[earlier].place != @bag[later].place }
   }
 
-  // The trowel hasn't touched a find that's still covered.
-  claim every place in @struck { place.level >= @levels[place.square.index()] }
+  // The trowel hasn't touched a find that's still covered, or one in the natural gravel.
+  claim every place in @struck {
+    place.level >= @levels[place.square.index()] and place.level > 0
+  }
 
 // Whether each find that's gone since `before` was by then in her bag, or in view on the surface.
 pub spec fn Dig.has_lost_no_unseen_find(self, before: Dig) -> Bool {
@@ -240,7 +242,7 @@ spec fn Dig.has_only_lost(self, before: Dig, deposit: DepositId) -> Bool {
 }
 
 // Whether the square shows a find that it didn't show `before`.
-spec fn Dig.has_uncovered_find(self, before: Dig, square: Square) -> Bool {
+pub spec fn Dig.has_uncovered_find(self, before: Dig, square: Square) -> Bool {
   @showing_find(square) is not none
     and (@level(square) < before.level(square) or before.showing_find(square) is none)
 }
@@ -255,7 +257,9 @@ spec fn Dig.is_stripped_up_to(self, before: Dig, deposit: DepositId, done: Int) 
   @has_only_lost(before, deposit)
     and @has_lost_no_unseen_find(before)
     and @struck.has_all(before.struck)
-    and (every place in @struck { before.struck.has(place) or place.square.index() < done })
+    and (every place in @struck {
+      before.struck.has(place) or (place.square.index() < done and @top(place.square) == deposit)
+    })
     and every square: Square {
       square.index() >= done or @has_cleared(before, deposit, square)
     }
@@ -268,6 +272,11 @@ pub fn Dig.strip(edit self) -> Stripped {
   claim @has_lost_no_unseen_find(old self)
   claim every square: Square {
     @has_cleared(old self, (old self).top(old @position), square)
+  }
+
+  // It uncovers no find in the deposits beneath.
+  claim every square: Square {
+    if @has_uncovered_find(old self, square) { @top(square) == (old self).top(old @position) }
   }
 
   deposit = @top(@position)
