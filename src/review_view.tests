@@ -114,6 +114,40 @@ test "the summary's third line counts each deposit that was stripped too soon, o
   expect marks_after(u32(number), keys).lines()[5].starts_with("You stripped {count} too soon. ")
 }
 
+const cant_all_be_true = "Can't all be true: together these run against the ground"
+
+// The whole of Marks, after she strips the soil from site 2 and types these keys.
+fn marks_of_site_2(keys: Str) -> Text {
+  var state = App.new(2), session = ui.Session.new((80, 80))
+  frame_after(edit session, edit state, "x{keys}vy").text()
+}
+
+test "a chain of records that runs against the ground can't all be true" {
+  screen = marks_of_site_2("rejrjgrck")
+  expect screen.lines()[3].ends_with("with 0 wrong records.")
+  expect screen.lines()[6] == "2 of your records can't all be true."
+  expect listed_under(screen, cant_all_be_true)
+    == ["E (chalk floor) over J (cinders)", "J (cinders) over G (bottle pit)"]
+  expect listed_under(screen, "Not marked") == ["C (oyster pit) over K (cess pit)"]
+
+  smallest = marks_after(2, "xrejrjgrck")
+  expect smallest.contains("2 of your records can't") and smallest.contains(cant_all_be_true)
+}
+
+test "records can't all be true even if only the ground joins them" {
+  screen = marks_of_site_2("rljrbm")
+  expect listed_under(screen, cant_all_be_true)
+    == ["L (clay floor) over J (cinders)", "B (brick floor) over M (tile patch)"]
+  expect not screen.contains("Not marked")
+}
+
+test "a wrong record takes no part in a circle" {
+  screen = marks_of_site_2("rlgrcl")
+  expect screen.contains("with 1 wrong record.") and not screen.contains("all be true")
+  expect listed_under(screen, "Wrong") == ["L (clay floor) over G (bottle pit)"]
+  expect listed_under(screen, "Not marked") == ["C (oyster pit) over L (clay floor)"]
+}
+
 // The Digging page with one entry chosen. `trench` has the two cells of each square.
 data Reading { entry: Text, trench: List<Text>, sentence: Text }
 
