@@ -36,6 +36,13 @@ pub fn mark(site: Site, records: [Link]) -> List<Mark> {
       and (one.verdict is not :right or one.record.upper > one.record.lower)
   }
 
+  // The records that pass without a warning could all be true together.
+  claim any dating: Dating {
+    site.allows(dating) and every one in result {
+      if one.verdict is :right | :unknowable { dating.agrees_with(one.record) }
+    }
+  }
+
   proof contacts_reveal_their_order(site)
   revealed = Order.of(site.contacts())
   records.map(record => Mark { record, verdict: judge(revealed, record) })

@@ -4,6 +4,7 @@ import ./app { App }
 import ./history { SiteNumber }
 import ./keyboard { frame_after }
 import ./samples
+import ./site { Site }
 
 // The review of a hasty dig, with guesses for records.
 fn reviewed(number: SiteNumber) -> (App, Review) {
@@ -146,6 +147,46 @@ test "a wrong record takes no part in a circle" {
   expect screen.contains("with 1 wrong record.") and not screen.contains("all be true")
   expect listed_under(screen, "Wrong") == ["L (clay floor) over G (bottle pit)"]
   expect listed_under(screen, "Not marked") == ["C (oyster pit) over L (clay floor)"]
+}
+
+// Whether some history agrees with these records and with every column of the ground. It builds one
+// from the earliest deposit on.
+fn fits_a_history(site: Site, records: [Link]) -> Bool {
+  var orders = Set.of(records)
+  var waiting = Set.of(List.filled_by(site.deposits.size, id => DepositId(id)))
+  for column in site.columns {
+    for level, upper in column {
+      for lower in column[..level] {
+        if upper.deposit != lower.deposit { orders.add(samples.over(upper.deposit, lower.deposit)) }
+      }
+    }
+  }
+
+  loop {
+    blocked =
+      Set.of(orders.filter_map(link => if waiting.has(link.lower) { link.upper } else { none }))
+    if blocked.size == waiting.size { return waiting.is_empty() }
+    waiting = blocked
+  }
+}
+
+test "she's told that her records can't all be true just when they fit no history" (
+  number: SiteNumber,
+  seed: u32,
+) {
+  set_time_limit(180s)
+  var dig = Dig.new(history.invent(number)), rng = random.new(seed)
+  _ = dig.strip()
+  for _ in 0..rng.below(40) {
+    samples.act(edit dig, :record(u8(rng.below(256)), u8(rng.below(256))))
+  }
+
+  var state = App.of(number, dig), session = ui.Session.new((80, 80))
+  screen = frame_after(edit session, edit state, "vy").text()
+  (review, wrong) = (Review.of(dig, []), listed_under(screen, "Wrong"))
+  standing =
+    dig.diagram.records.filter(link => not wrong.has(in_words(state, review, link, "over")))
+  expect screen.contains("of your records can't all be true.") != fits_a_history(dig.site, standing)
 }
 
 // The Digging page with one entry chosen. `trench` has the two cells of each square.
