@@ -20,10 +20,12 @@
 14. A deposit that I've dug all away is always ticked.
 15. I can tell any two deposits apart, with 256 colors, 16 or none.
 16. Holding down Space or `x` never loses a find that it uncovered.
+17. I'm told that my records can't all be true just when those that aren't marked wrong fit no history that the ground allows.
 
 ## Other rules
 - The ground reveals that one deposit lies directly on another in some square, and whatever follows from a chain of such contacts. Coins give no order, since an old coin can be dropped at any later time.
 - A record that the ground can't settle is marked neither right nor wrong, whatever really happened.
+- Those of these records that lie on a circle, when they're taken together with all the ground's contacts, dug away or not, are listed as "Can't all be true", in the order that she made them. None of them counts as wrong, and a record that's marked wrong takes no part in such a circle.
 - A deposit keeps one letter even where it shows in separate patches. Letters go by order of discovery, and a record can only name a deposit that has come to light.
 - A pit has no context of its own for its cut. Its side gives no order. Only what its fill rests on does, which its steps usually make all that it cuts.
 - Whatever a pit's digger turns up goes back in with the fill, so a pit can hold coins far older than itself.

@@ -28,6 +28,8 @@ An edge shows an order only where one deposit rests directly on the other. Two d
 
 A pit's side gives no order. Only what its fill rests on does. So on about one site in 2,000, a pit cuts a layer and yet a true record of that is marked neither right nor wrong, as with the cess pit and the burnt thatch on site 1625.
 
+The review also takes the records that the ground can't settle together with all of the ground's contacts. Any that then lie on a circle are listed under "Can't all be true". None of them counts as wrong, since the ground can't say which is false. On site 2, for example, the bottle pit is cut into the chalk floor, so the floor can't be over the cinders if they're over the pit.
+
 ## Finds
 The first stroke at a find only uncovers it. If that's in the square where you stand, Space and `x` dig nothing until you've pressed some other key, so holding either down never loses a find that it uncovered. Such an `x` isn't a strip, so it's never judged and never asks. A find that's uncovered in another square doesn't hold you up.
 

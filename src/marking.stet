@@ -3,7 +3,12 @@
 import ./order { Dating, DepositId, Link, Order, leads_down }
 import ./site { Site }
 
-pub type Verdict = right | wrong | unknowable
+pub type Verdict =
+  | right
+  | wrong
+  // The ground can't settle it alone, but it and some of her other records can't all be true.
+  | clashing
+  | unknowable
 
 pub data Mark { record: Link, verdict: Verdict }
 
@@ -45,14 +50,23 @@ pub fn mark(site: Site, records: [Link]) -> List<Mark> {
 
   proof contacts_reveal_their_order(site)
   revealed = Order.of(site.contacts())
-  records.map(record => Mark { record, verdict: judge(revealed, record) })
+  unsettled = records.filter(record => {
+    not revealed.is_later(record.upper, record.lower)
+      and not revealed.is_later(record.lower, record.upper)
+  })
+
+  supposed = Order.of(site.contacts() + unsettled)
+  records.map(record => Mark { record, verdict: judge(revealed, supposed, record) })
 }
 
-fn judge(revealed: Order, record: Link) -> Verdict {
+// `supposed` is the order that there would be if her unsettled records were all true.
+fn judge(revealed: Order, supposed: Order, record: Link) -> Verdict {
   if revealed.is_later(record.upper, record.lower) {
     :right
   } else if revealed.is_later(record.lower, record.upper) {
     :wrong
+  } else if supposed.is_later(record.lower, record.upper) {
+    :clashing
   } else {
     :unknowable
   }

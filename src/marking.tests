@@ -12,6 +12,13 @@ test "the brick really is later than the clay, but nothing shows it" {
   expect verdict(over(brick, clay)) == :unknowable and verdict(over(clay, brick)) == :unknowable
 }
 
+test "only the records on a circle clash, and the ground's contacts can close it" {
+  // The ash lies on the clay, so the brick can't be both over the one and under the other.
+  records = [over(clay, brick), over(soil, gravel), over(brick, ash)]
+  expect mark(small_site(), records).map(one => one.verdict) == [:clashing, :right, :clashing]
+  expect mark(small_site(), records[..2]).map(one => one.verdict) == [:unknowable, :right]
+}
+
 test "a pit's side gives no order" {
   site = history.invent(1625)
   materials = site.deposits.map(deposit => deposit.material)

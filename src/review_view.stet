@@ -56,11 +56,22 @@ fn summary(review: Review) {
   ui.label("You dug away {contacts} and {finds} unrecorded.", style: heading)
   deposits = review.too_soon.size.with_noun("deposit", "deposits")
   ui.label("You stripped {deposits} too soon.", style: heading)
+  clashing = review.marks.count(mark => mark.verdict is :clashing)
+  if clashing > 0 {
+    ui.label("{clashing} of your records can't all be true.", style: heading)
+  }
 }
 
 fn marks(dig: Dig, review: Review) {
   summary(review)
   with_verdict(dig, review, :wrong, "Wrong: the ground shows the opposite", Style { color: :red })
+  with_verdict(
+    dig,
+    review,
+    :clashing,
+    "Can't all be true: together these run against the ground",
+    Style { color: :magenta },
+  )
   if not review.missed.is_empty() { subheading("Missed: the ground could have shown these") }
   for link in review.missed {
     is_lost = review.lost_contacts.any(lost => lost.link == link)

@@ -43,6 +43,7 @@ test "each record and each missed link is listed under its own heading" (number:
   for (verdict, title) in [
     (Verdict.right, "Right"),
     (:wrong, "Wrong"),
+    (Verdict.clashing, cant_all_be_true),
     (:unknowable, "Not marked"),
   ] {
     chosen = review.marks.filter(mark => mark.verdict == verdict)
@@ -140,6 +141,14 @@ test "records can't all be true even if only the ground joins them" {
   expect listed_under(screen, cant_all_be_true)
     == ["L (clay floor) over J (cinders)", "B (brick floor) over M (tile patch)"]
   expect not screen.contains("Not marked")
+}
+
+test "the records that can't all be true come between the wrong ones and the missed links" {
+  headings = marks_of_site_2("rjgrlgrckrejrab")
+    .lines()[7..]
+    .filter(row => row.bytes.first() is some('A'..='Z'))
+  expect headings.first_items(5).map(row => Text(row.cut(':').0))
+    == ["Wrong", "Can't all be true", "Missed", "Not marked", "Right"]
 }
 
 test "a wrong record takes no part in a circle" {
