@@ -59,6 +59,7 @@ The proofs are about what the program works out. That each key does the right jo
 - **The ground** (src/site.stet). No deposit on any site contains a coin made after it was laid down, and no deposit lies over a later one.
 - **Your records** (src/diagram.stet) never make a circle. A record is refused only if it would close one, and a refusal changes none of the others.
 - **Your marks** (src/marking.stet, src/review.stet). A contact is where one deposit rests directly on another. Each record is marked right just when a chain of contacts runs its way, and wrong just when one runs the other way. The missed links are just the lines of the ground's diagram that your records don't imply. If there are none, you have the ground's whole order.
+- **Records that can't all be true** (the same files). Some records are listed so just when those that aren't marked wrong fit no history that could have left those layers. They're just the ones that the ground can't settle and that lie on a circle with such records and the ground's contacts.
 - **Fairness** (the same files). A record is marked wrong only if it's false in every history that could have left those layers, the real one included. A link is called missed or dug away only if it's true in every such history.
 - **Lost evidence** (src/review.stet). The review has every contact that you dug away entirely and that your records don't imply, with just the squares where it was. It has every find that you dug away unbagged, and no other losses. That each is listed only once is only tested.
 - **The review** (src/app.stet) is always of your dig as it stands.

@@ -1,7 +1,7 @@
 // Compares the student's records with the order that the ground reveals. The real history is never
 // consulted, since much of it left no trace.
 import ./order { Dating, DepositId, Link, Order, leads_down }
-import ./site { Site }
+import ./site { Site, contacts_are_enough }
 
 pub type Verdict =
   | right
@@ -20,6 +20,12 @@ pub spec fn is_revealed(site: Site, link: Link) -> Bool {
 }
 
 pub spec fn opposite(link: Link) -> Link { Link { upper: link.lower, lower: link.upper } }
+
+// Whether no chain of contacts runs either way between the record's deposits.
+spec fn is_unsettled(site: Site, record: Link) -> Bool {
+  not leads_down(site.contacts(), record.upper, record.lower)
+    and not leads_down(site.contacts(), record.lower, record.upper)
+}
 
 pub fn mark(site: Site, records: [Link]) -> List<Mark> {
   claim result.map(one => one.record) == records
@@ -41,6 +47,23 @@ pub fn mark(site: Site, records: [Link]) -> List<Mark> {
       and (one.verdict is not :right or one.record.upper > one.record.lower)
   }
 
+  // A record clashes just when it's unsettled, and is on a circle of contacts and unsettled
+  // records.
+  spec together = site.contacts() + records.filter(record => is_unsettled(site, record))
+  claim every one in result {
+    (one.verdict is :clashing)
+      == (is_unsettled(site, one.record)
+        and leads_down(together, one.record.lower, one.record.upper))
+  }
+
+  // If any record clashes, no history fits the ground and all those that aren't marked wrong.
+  claim every dating: Dating {
+    if site.allows(dating)
+        and every one in result { one.verdict is :wrong or dating.agrees_with(one.record) } {
+      every one in result { one.verdict is not :clashing }
+    }
+  }
+
   // The records that pass without a warning could all be true together.
   claim any dating: Dating {
     site.allows(dating) and every one in result {
@@ -55,8 +78,32 @@ pub fn mark(site: Site, records: [Link]) -> List<Mark> {
       and not revealed.is_later(record.lower, record.upper)
   })
 
+  prove unsettled == records.filter(record => is_unsettled(site, record))
   supposed = Order.of(site.contacts() + unsettled)
-  records.map(record => Mark { record, verdict: judge(revealed, supposed, record) })
+  marks = records.map(record => Mark { record, verdict: judge(revealed, supposed, record) })
+  prove every dating: Dating, record: Link {
+    if (every link in together { dating.agrees_with(link) })
+        and leads_down(together, record.lower, record.upper) {
+      not dating.agrees_with(record)
+    }
+  } by {
+    order.dating_follows(together, dating, record.lower, record.upper)
+  }
+
+  spec by_depth = order.dating_by_depth(together)
+  prove every link in site.contacts() { by_depth.agrees_with(link) } by {
+    order.link_leads_down(site.contacts(), link)
+    order.depth_agrees_with(together, link)
+  }
+
+  proof contacts_are_enough(site, by_depth)
+  prove every one in marks {
+    if one.verdict is :unknowable { by_depth.agrees_with(one.record) }
+  } by {
+    order.depth_agrees_with(together, one.record)
+  }
+
+  marks
 }
 
 // `supposed` is the order that there would be if her unsettled records were all true.

@@ -125,6 +125,29 @@ pub proof fn dating_follows(links: [Link], dating: Dating, upper: DepositId, low
   }
 }
 
+// A dating in which each deposit is as late as the number that it leads down to. Ties, such as
+// those within a circle, go by id.
+pub spec fn dating_by_depth(links: [Link]) -> Dating {
+  Dating {
+    times: List.filled_by(
+      max_deposits,
+      id => count_at_or_below(links, id, max_deposits) * max_deposits + id,
+    ),
+  }
+}
+
+// That dating agrees with each link that's on no circle, and with each that goes to a lower id.
+pub proof fn depth_agrees_with(links: [Link], link: Link) {
+  require links.has(link)
+
+  claim if link.upper > link.lower or not leads_down(links, link.lower, link.upper) {
+    dating_by_depth(links).agrees_with(link)
+  }
+
+  link_leads_down(links, link)
+  lower_has_fewer_below(links, link, max_deposits)
+}
+
 pub proof fn leading_down_is_transitive(
   links: [Link],
   top: DepositId,

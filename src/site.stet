@@ -113,6 +113,36 @@ pub spec fn Site.allows(self, dating: Dating) -> Bool {
   }
 }
 
+// The contacts are all that the ground reveals, so it allows any history that agrees with them.
+pub proof fn contacts_are_enough(site: Site, dating: Dating) {
+  require every link in site.contacts() { dating.agrees_with(link) }
+
+  claim site.allows(dating)
+
+  prove every column in site.columns {
+    every upper in 0..column.size {
+      every lower in 0..upper {
+        column[upper].deposit == column[lower].deposit
+          or dating.times[column[upper].deposit] > dating.times[column[lower].deposit]
+      }
+    }
+  } by {
+    column_is_in_order(column, dating, upper, lower)
+  }
+}
+
+proof fn column_is_in_order(column: [Spit], dating: Dating, upper: Size, lower: Size) {
+  require lower <= upper < column.size
+  require every level in 0..column.size {
+    if contact_below(column, level) is some(link) { dating.agrees_with(link) }
+  }
+
+  claim column[upper].deposit == column[lower].deposit
+    or dating.times[column[upper].deposit] > dating.times[column[lower].deposit]
+
+  if lower < upper { column_is_in_order(column, dating, upper - 1, lower) }
+}
+
 // Each pair of deposits where one lies directly on the other somewhere. This is all that the ground
 // can reveal about their order.
 pub fn Site.contacts(self) -> List<Link> {

@@ -1,4 +1,5 @@
-// Why the direct links alone give the whole order.
+// Why the direct links alone give the whole order, and why links that are on no circle can be
+// dated.
 part of order
 
 // To find a deposit between two others, it's enough to look one link down from the upper one.
@@ -90,5 +91,34 @@ proof fn direct_links_lead_as_far(direct: [Link], links: [Link], ends: Link) {
     detour_has_a_first_link(links, ends)
     prove first_link(links, ends.upper, ends.lower) == ends
     link_leads_down(direct, ends)  // With no detour, the link was kept.
+  }
+}
+
+// How many of the deposits below `limit` are `top`, or have the links lead down to them from it.
+spec fn count_at_or_below(links: [Link], top: DepositId, limit: Int) -> Int {
+  claim 0 <= result <= max(limit, 0)
+
+  if not (0 < limit <= max_deposits) { return 0 }
+  count_at_or_below(links, top, limit - 1)
+    + if top == limit - 1 or leads_down(links, top, limit - 1) { 1 } else { 0 }
+}
+
+// All that's below the lower end is below the upper one, which also has itself, unless it's on a
+// circle.
+proof fn lower_has_fewer_below(links: [Link], ends: Link, limit: Int) {
+  require leads_down(links, ends.upper, ends.lower) and 0 <= limit <= max_deposits
+
+  spec itself = if ends.upper < limit and not leads_down(links, ends.lower, ends.upper) {
+    1
+  } else {
+    0
+  }
+
+  claim count_at_or_below(links, ends.lower, limit) + itself
+    <= count_at_or_below(links, ends.upper, limit)
+
+  if limit > 0 {
+    lower_has_fewer_below(links, ends, limit - 1)
+    leading_down_is_transitive(links, ends.upper, ends.lower, limit - 1)
   }
 }
