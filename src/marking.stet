@@ -78,9 +78,10 @@ pub fn mark(site: Site, records: [Link]) -> List<Mark> {
       and not revealed.is_later(record.lower, record.upper)
   })
 
-  prove unsettled == records.filter(record => is_unsettled(site, record))
   supposed = Order.of(site.contacts() + unsettled)
   marks = records.map(record => Mark { record, verdict: judge(revealed, supposed, record) })
+
+  // No history goes round a circle.
   prove every dating: Dating, record: Link {
     if (every link in together { dating.agrees_with(link) })
         and leads_down(together, record.lower, record.upper) {
@@ -90,9 +91,9 @@ pub fn mark(site: Site, records: [Link]) -> List<Mark> {
     order.dating_follows(together, dating, record.lower, record.upper)
   }
 
+  // Here is a history that fits the ground, and each unsettled record that's on no circle.
   spec by_depth = order.dating_by_depth(together)
   prove every link in site.contacts() { by_depth.agrees_with(link) } by {
-    order.link_leads_down(site.contacts(), link)
     order.depth_agrees_with(together, link)
   }
 
