@@ -1,7 +1,7 @@
 # Notes
 
 ## Open questions
-- Should a deposit be ticked when none of it shows, but some is still buried under another? It is for now. The ticket on ticks asks for one once she has dug it *all* away, but holding it back would tell her that more is buried, and that her strip wasn't in turn, against rule 7. On site 2, `x` `x` `f` `b` `f` `b` `x` ticks B (brick floor) with 67 squares of it still buried. To hold the tick back there, rule 7 would need an exception.
+None.
 
 ## Rules that must always hold
 1. No deposit contains a coin made after it was laid down.
@@ -47,7 +47,7 @@
 - A diagram leaves out a record that others imply, but the record is kept, and is marked.
 - A diagram that's too wide for its panel beside the trench isn't drawn there. The panel says to press `d`, and still lists her records.
 - In the notebook, the deposits and their dates are listed beside the diagram if they fit there whole. Otherwise they're under it, and scroll with it.
-- A deposit is ticked just when no square of the trench shows it, whatever she has recorded, bagged or learned from an edge. So a square that's left at a find holds the tick back, and the gravel is never ticked. If she uncovers more of a ticked deposit, the tick goes until she has dug that away too.
+- A deposit is ticked just when no square of the trench shows it, even after one test pit, and whatever she has recorded, bagged or learned from an edge. So a square that's left at a find holds the tick back, and the gravel is never ticked. If she uncovers more of a ticked deposit, the tick goes until she has dug that away too.
 - "Not before" is the latest coin that she has bagged from a deposit, or from any that her own diagram puts beneath it.
 - A link is missed if it's a line of the ground's diagram and her records don't imply it, whether or not she dug that far.
 - A contact was dug away unrecorded if no square of it is left and her records don't imply its order.
