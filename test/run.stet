@@ -82,6 +82,7 @@ fn record_every_pair(terminal: net.Conn, edit screen: tui.Pane) {
   wait_for(terminal, edit screen, "Refused: O over A would make a circle")
   terminal.add("vy".bytes)
   wait_for(terminal, edit screen, "Wrong: the ground shows the opposite")
+  wait_for(terminal, edit screen, "of your records can't all be true.")
   if screen.frame(0).text().contains("still in the ground") { panic("some ground was left") }
 }
 
