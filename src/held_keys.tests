@@ -1,74 +1,64 @@
 // A key that's held repeats faster than she can see what it uncovers.
 import random
-import extra/term_ui as ui
 import ./app { App }
 import ./dig { Dig, Place }
 import ./history { SiteNumber }
-import ./keyboard { frame_after }
+import ./keyboard { dig_after, frame_of, small_dig, type_keys, unwrapped }
 import ./samples { Actions, at, die, shilling, small_site }
 import ./site { Deposit }
 import ./square { all_squares }
-
-// The smallest screen after these keys, with its rows joined so that a message is found wherever it
-// wraps.
-fn screen_of(edit state: App, keys: Str) -> Text {
-  var session = ui.Session.new((80, 22))
-  frame_after(edit session, edit state, keys).text().replace("\n", " ")
-}
 
 // On site 18, the seventh Space uncovers a shilling.
 const eight_spaces = " ".repeat(8)
 
 test "a held Space stops at the find that it uncovers" {
   var state = App.new(18)
-  screen = screen_of(edit state, eight_spaces)
+  screen = unwrapped(edit state, eight_spaces)
   expect screen.contains("You're on C (stone wall), by a shilling of Charles I, dated 1630.")
   expect screen.contains("Your trowel is on a shilling of Charles I, dated 1630. Bag it with b.")
 
   stopped = copy state
-  expect screen_of(edit state, "x{" ".repeat(20)}") == screen and state == stopped
-  expect screen_of(edit state, "vy").contains("You dug away 0 contacts and 0 finds")
-  expect screen_of(edit state, "\x1b[C".repeat(3)).contains("You stripped nothing.")
+  expect unwrapped(edit state, "x{" ".repeat(20)}") == screen and state == stopped
+  expect unwrapped(edit state, "vy").contains("You dug away 0 contacts and 0 finds")
+  expect unwrapped(edit state, "\x1b[C".repeat(3)).contains("You stripped nothing.")
 }
 
 const through_the_wall =
   "You scrape through C (stone wall), and D (river gravel) comes up beneath it. That's new."
 
 test "once she has bagged the find, Space digs on" {
-  var state = App.new(18)
-  _ = screen_of(edit state, "{eight_spaces}b ")
+  state = dig_after(18, "{eight_spaces}b ")
   expect state.dig.bag.size == 1 and state.message.text == through_the_wall
 }
 
 test "after another key, Space throws the find out" {
-  var state = App.new(18)
-  _ = screen_of(edit state, "{eight_spaces}f ")
+  var state = dig_after(18, "{eight_spaces}f ")
   expect state.message.text
     == "{through_the_wall} Onto the spoil heap goes a shilling of Charles I, dated 1630."
-  expect screen_of(edit state, "vy").contains(" and 1 find unrecorded.")
+  expect unwrapped(edit state, "vy").contains(" and 1 find unrecorded.")
 }
 
 test "a doubled x stops at the find that it uncovers" {
   var state = App.new(481)
-  screen = screen_of(edit state, "xx")
+  screen = unwrapped(edit state, "xx")
   expect screen.contains("You're on A (garden soil), by")
   expect screen.contains("Your trowel is on a shilling of Anne, dated 1702. Bag it with b.")
-  _ = screen_of(edit state, "bx")
+  type_keys(edit state, "bx")
   expect state.message.text == "You take 1 bucket of A (garden soil) away."
-  expect screen_of(edit state, "vy").contains(" and 0 finds unrecorded.")
+  expect unwrapped(edit state, "vy").contains(" and 0 finds unrecorded.")
 }
 
 test "a find in another square doesn't hold her up" {
   var state = App.new(7)
-  expect screen_of(edit state, "x").contains("You stop at 2 finds")
-  expect screen_of(edit state, "x").contains("You take 106 buckets of H (flagstone floor) away.")
+  expect unwrapped(edit state, "x").contains("You stop at 2 finds")
+  expect unwrapped(edit state, "x").contains("You take 106 buckets of H (flagstone floor) away.")
 }
 
 // On the small site, she has taken off the soil and stands on the clay floor (B), over the
 // shilling.
 fn over_the_shilling() -> App {
-  var state = App.of(1, Dig.new(small_site()))
-  _ = screen_of(edit state, "xh")
+  var state = small_dig()
+  type_keys(edit state, "xh")
   state
 }
 
@@ -94,22 +84,22 @@ test "any other key lets her dig on, even one that has no job" {
     "??",
     "r ",
   )
-  _ = screen_of(edit state, each(" ", "x") + other)
-  _ = screen_of(edit state, each(" ", "x"))
+  type_keys(edit state, each(" ", "x") + other)
+  type_keys(edit state, each(" ", "x"))
   expect state.dig.level(state.dig.position) == 0
 }
 
 test "a paste, a change of focus or a key in a small window doesn't let her dig on" {
-  var state = over_the_shilling(), small = ui.Session.new((79, 22))
-  _ = screen_of(edit state, " \x1b[200~f\x1b[201~\x1b[I")
-  _ = frame_after(edit small, edit state, "f")
-  expect screen_of(edit state, " ").contains(on_the_shilling)
+  var state = over_the_shilling()
+  type_keys(edit state, " \x1b[200~f\x1b[201~\x1b[I")
+  _ = frame_of(edit state, "f", (79, 22))
+  expect unwrapped(edit state, " ").contains(on_the_shilling)
 }
 
 test "the y that confirms a strip doesn't let her dig on, and the next x doesn't ask" {
   var state = over_the_shilling()
-  expect screen_of(edit state, "rdbx").contains("Strip anyway?")
-  expect screen_of(edit state, "yx").contains(on_the_shilling) and state.prompt is none
+  expect unwrapped(edit state, "rdbx").contains("Strip anyway?")
+  expect unwrapped(edit state, "yx").contains(on_the_shilling) and state.prompt is none
   expect state.before_strips.size == 2
 }
 
@@ -118,8 +108,8 @@ test "a strip that throws one find out stops at the next one down" {
   site.begin(Deposit { material: :green_cess, laid: 1650 })
   for find in [shilling, die] { site.heap(at(11, 7), find) }
   var state = App.of(1, Dig.new(site))
-  expect screen_of(edit state, "xfx").contains("You throw out 1 unbagged find!")
-  expect screen_of(edit state, "x").contains(on_the_shilling)
+  expect unwrapped(edit state, "xfx").contains("You throw out 1 unbagged find!")
+  expect unwrapped(edit state, "x").contains(on_the_shilling)
 }
 
 test "no run of Space and x loses a find that it uncovered" (
@@ -139,7 +129,7 @@ test "no run of Space and x loses a find that it uncovered" (
   mixed = List.filled_by(30, _ => if rng.chance(0.5) { " " } else { "x" }).join("")
   for keys in [" ".repeat(30), "x".repeat(30), mixed] {
     var state = App.of(number, before)
-    _ = screen_of(edit state, keys)
+    type_keys(edit state, keys)
     for square in all_squares {
       for level in state.dig.level(square) + 1..=before.level(square) {
         if before.site.column(square)[level].find is none { continue }

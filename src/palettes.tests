@@ -6,7 +6,7 @@ import extra/tui { Color, Frame }
 import ./app { App }
 import ./dig { Dig }
 import ./history { SiteNumber }
-import ./keyboard { frame_after }
+import ./keyboard { frame_after, frame_of }
 import ./material { Material }
 import ./plan
 import ./samples { Actions, at }
@@ -40,21 +40,16 @@ fn invisible(rows: [List<Cell>]) -> Set<Char> {
   })))
 }
 
-fn with_16_colors(edit state: App, keys: Str) -> List<List<Cell>> {
-  var session = ui.Session.new((80, 22))
-  shown(frame_after(edit session, edit state, keys), :ansi16)
-}
-
 test "with 16 colors, the textures show in the trench, the list and the section" {
   var state = App.new(each(2, 7))
   for keys in ["x", "ee", "vy{"\x1b[C".repeat(5)}"] {
-    expect invisible(with_16_colors(edit state, keys)) == Set()
+    expect invisible(shown(frame_of(edit state, keys), :ansi16)) == Set()
   }
 }
 
 test "with 16 colors, a stretch stands out from the rest of the brick floor" {
   var state = App.new(2)
-  rows = with_16_colors(edit state, "xee")
+  rows = shown(frame_of(edit state, "xee"), :ansi16)
   here = state.dig.position
   for north in 1..=6 {
     cell = rows[2 + here.y - north][1 + 2 * here.x]

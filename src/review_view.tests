@@ -2,9 +2,12 @@
 import random
 import ./app { App }
 import ./history { SiteNumber }
-import ./keyboard { frame_after }
+import ./keyboard { dig_after, frame_after, screen_of, smallest }
 import ./samples
 import ./site { Site }
+
+// A window that shows the whole of Marks.
+const tall = (80, 80)
 
 // The review of a hasty dig, with guesses for records.
 fn reviewed(number: SiteNumber) -> (App, Review) {
@@ -38,8 +41,8 @@ fn listed_under(screen: Str, title: Str) -> List<Text> {
 test "each record and each missed link is listed under its own heading" (number: SiteNumber) {
   set_time_limit(180s)
   (finished, review) = reviewed(number)
-  var state = finished, session = ui.Session.new((80, 80))
-  screen = frame_after(edit session, edit state, "").text()
+  var state = finished
+  screen = screen_of(edit state, "", tall)
   for (verdict, title) in [
     (Verdict.right, "Right"),
     (:wrong, "Wrong"),
@@ -82,7 +85,7 @@ test "she can step through every loss on the smallest screen, and see just where
 ) {
   set_time_limit(180s)
   (finished, review) = reviewed(number)
-  var state = finished, session = ui.Session.new((80, 22))
+  var state = finished, session = ui.Session.new(smallest)
   contacts = review.lost_contacts.map(
     lost => (in_words(state, review, lost.link, "lay directly on"), Set.of(lost.squares))
   )
@@ -99,10 +102,10 @@ test "she can step through every loss on the smallest screen, and see just where
   }
 }
 
-// The review's first page, on the smallest screen, after these keys on a new dig.
-fn marks_after(number: SiteNumber, keys: Str) -> Text {
-  var state = App.new(number), session = ui.Session.new((80, 22))
-  frame_after(edit session, edit state, "{keys}vy").text()
+// Marks, after these keys on a new dig.
+fn marks_after(number: SiteNumber, keys: Str, size: (Int, Int) = tall) -> Text {
+  var state = App.new(number)
+  screen_of(edit state, "{keys}vy", size)
 }
 
 test "the summary's third line counts each deposit that was stripped too soon, once" {
@@ -113,38 +116,34 @@ test "the summary's third line counts each deposit that was stripped too soon, o
     (29, "xx", "0 deposits"),
     (31, "xxhxx", "2 deposits"),
   )
-  expect marks_after(u32(number), keys).lines()[5].starts_with("You stripped {count} too soon. ")
+  expect marks_after(u32(number), keys, smallest)
+    .lines()[5]
+    .starts_with("You stripped {count} too soon. ")
 }
 
 const cant_all_be_true = "Can't all be true: together these run against the ground"
 
-// The whole of Marks, after she strips the soil from site 2 and types these keys.
-fn marks_of_site_2(keys: Str) -> Text {
-  var state = App.new(2), session = ui.Session.new((80, 80))
-  frame_after(edit session, edit state, "x{keys}vy").text()
-}
-
 test "a chain of records that runs against the ground can't all be true" {
-  screen = marks_of_site_2("rejrjgrck")
+  screen = marks_after(2, "xrejrjgrck")
   expect screen.lines()[3].ends_with("with 0 wrong records.")
   expect screen.lines()[6] == "2 of your records can't all be true."
   expect listed_under(screen, cant_all_be_true)
     == ["E (chalk floor) over J (cinders)", "J (cinders) over G (bottle pit)"]
   expect listed_under(screen, "Not marked") == ["C (oyster pit) over K (cess pit)"]
 
-  smallest = marks_after(2, "xrejrjgrck")
-  expect smallest.contains("2 of your records can't") and smallest.contains(cant_all_be_true)
+  short = marks_after(2, "xrejrjgrck", smallest)
+  expect short.contains("2 of your records can't") and short.contains(cant_all_be_true)
 }
 
 test "records can't all be true even if only the ground joins them" {
-  screen = marks_of_site_2("rljrbm")
+  screen = marks_after(2, "xrljrbm")
   expect listed_under(screen, cant_all_be_true)
     == ["L (clay floor) over J (cinders)", "B (brick floor) over M (tile patch)"]
   expect not screen.contains("Not marked")
 }
 
 test "the records that can't all be true come between the wrong ones and the missed links" {
-  headings = marks_of_site_2("rjgrlgrckrejrab")
+  headings = marks_after(2, "xrjgrlgrckrejrab")
     .lines()[7..]
     .filter(row => row.bytes.first() is some('A'..='Z'))
   expect headings.first_items(5).map(row => Text(row.cut(':').0))
@@ -152,7 +151,7 @@ test "the records that can't all be true come between the wrong ones and the mis
 }
 
 test "a wrong record takes no part in a circle" {
-  screen = marks_of_site_2("rlgrcl")
+  screen = marks_after(2, "xrlgrcl")
   expect screen.contains("with 1 wrong record.") and not screen.contains("all be true")
   expect listed_under(screen, "Wrong") == ["L (clay floor) over G (bottle pit)"]
   expect listed_under(screen, "Not marked") == ["C (oyster pit) over L (clay floor)"]
@@ -190,8 +189,8 @@ test "she's told that her records can't all be true just when they fit no histor
     samples.act(edit dig, :record(u8(rng.below(256)), u8(rng.below(256))))
   }
 
-  var state = App.of(number, dig), session = ui.Session.new((80, 80))
-  screen = frame_after(edit session, edit state, "vy").text()
+  var state = App.of(number, dig)
+  screen = screen_of(edit state, "vy", tall)
   (review, wrong) = (Review.of(dig, []), listed_under(screen, "Wrong"))
   standing =
     dig.diagram.records.filter(link => not wrong.has(in_words(state, review, link, "over")))
@@ -214,7 +213,7 @@ const to_digging = "vy\x1b[C\x1b[C\x1b[C"
 
 // Ends the dig, and goes down the Digging page on the smallest screen, to its last entry.
 fn read_digging(take dug: App) -> List<Reading> {
-  var state = dug, session = ui.Session.new((80, 22)), readings = List<Reading>()
+  var state = dug, session = ui.Session.new(smallest), readings = List<Reading>()
   var frame = frame_after(edit session, edit state, to_digging)
   while state.bookmark.entry == readings.size {
     screen = frame.text()
@@ -230,30 +229,24 @@ fn read_digging(take dug: App) -> List<Reading> {
   readings
 }
 
-fn after(number: SiteNumber, keys: Str) -> App {
-  var state = App.new(number), session = ui.Session.new((80, 22))
-  _ = frame_after(edit session, edit state, keys)
-  state
-}
-
 test "Digging comes between Dug away and Real history" {
-  expect marks_after(2, "").contains("Dug away   Digging   Real history")
+  expect marks_after(2, "", smallest).contains("Dug away   Digging   Real history")
 }
 
 test "going back to the soil after bagging a find makes one entry, which is the first" {
-  [soil] = read_digging(after(2, "xfbx")) else panic("there's one entry")
+  [soil] = read_digging(dig_after(2, "xfbx")) else panic("there's one entry")
   expect soil.entry == "A (garden soil), in turn"
   expect soil.sentence == "Nothing lay on A (garden soil)."
   expect soil.squares_with("'.").size == square.area - 1 and soil.squares_with("A.").size == 1
 }
 
 test "scraping isn't judged, and nor is x on the gravel" {
-  var state = after(2, each("", "    ", "{" ".repeat(20)}x")), session = ui.Session.new((80, 22))
-  expect frame_after(edit session, edit state, to_digging).text().contains("You stripped nothing.")
+  var state = dig_after(2, each("", "    ", "{" ".repeat(20)}x"))
+  expect screen_of(edit state, to_digging).contains("You stripped nothing.")
 }
 
 test "a floor that was stripped too soon shows the edges that would have told her" {
-  [_, floor] = read_digging(after(2, "xx")) else panic("there are two entries")
+  [_, floor] = read_digging(dig_after(2, "xx")) else panic("there are two entries")
   expect floor.entry == "B (brick floor), too soon"
   expect floor.squares_with("!!").size == 24 and floor.trench.has("B┬") and floor.trench.has("┴┬")
   expect floor.sentence
@@ -261,13 +254,13 @@ test "a floor that was stripped too soon shows the edges that would have told he
 }
 
 test "being asked first has no bearing on the verdict" {
-  expect read_digging(after(2, "xrfcrcbx xy")) == read_digging(after(2, "xx"))
-  expect read_digging(after(8, "xrbfxy"))[1].entry == "F (bottle pit), in turn"
-  expect read_digging(after(2, "xrfcrcbxn")).size == 1
+  expect read_digging(dig_after(2, "xrfcrcbx xy")) == read_digging(dig_after(2, "xx"))
+  expect read_digging(dig_after(8, "xrbfxy"))[1].entry == "F (bottle pit), in turn"
+  expect read_digging(dig_after(2, "xrfcrcbxn")).size == 1
 }
 
 test "a deposit that was buried beyond the wall isn't marked" {
-  [_, cinders] = read_digging(after(29, "xx")) else panic("there are two entries")
+  [_, cinders] = read_digging(dig_after(29, "xx")) else panic("there are two entries")
   expect cinders.entry == "I (cinders), not marked"
   wall = cinders.squares_with("##").map(square => square.x).min() else panic("the wall shows")
   buried = cinders.squares_with("??")
@@ -277,19 +270,19 @@ test "a deposit that was buried beyond the wall isn't marked" {
 }
 
 test "the soil that's left at a coin lies on the floor, until she takes it off" {
-  [_, floor] = read_digging(after(7, "xx")) else panic("there are two entries")
+  [_, floor] = read_digging(dig_after(7, "xx")) else panic("there are two entries")
   expect floor.entry == "H (flagstone floor), too soon"
   coin = samples.at(19, 10)
   expect floor.trench[coin.index()] == " $"
   expect floor.squares_with("!!") == all_squares.filter(square => square.distance_to(coin) == 1)
   expect floor.sentence
     == "A still lay on H (flagstone floor). Its edges at !! would have told you."
-  expect read_digging(after(7, "xfbxx")).map(reading => reading.entry)
+  expect read_digging(dig_after(7, "xfbxx")).map(reading => reading.entry)
     == ["A (garden soil), in turn", "H (flagstone floor), in turn"]
 }
 
 test "a deposit has a second entry if she stripped another in between" {
-  readings = read_digging(after(31, "xxhxx"))
+  readings = read_digging(dig_after(31, "xxhxx"))
   expect readings.map(reading => reading.entry) == [
     "A (garden soil), in turn",
     "G (burnt thatch), too soon",
@@ -304,7 +297,7 @@ test "a deposit has a second entry if she stripped another in between" {
 }
 
 test "Up goes back, and the list of losses doesn't move this one" {
-  var state = after(31, "xxhxx"), session = ui.Session.new((80, 22))
+  var state = dig_after(31, "xxhxx"), session = ui.Session.new(smallest)
   first = frame_after(edit session, edit state, "vy\x1b[C\x1b[C\x1b[B\x1b[B\x1b[C").text()
   expect first.contains("Nothing lay on A (garden soil).")
   expect frame_after(edit session, edit state, "\x1b[B").text().contains("B still lay on G")
@@ -320,7 +313,7 @@ test "an entry shows the trench that she saw, and reads as if she had stopped th
   seed: u32,
 ) {
   set_time_limit(180s)
-  var state = App.new(number), session = ui.Session.new((80, 22)), rng = random.new(seed)
+  var state = App.new(number), session = ui.Session.new(smallest), rng = random.new(seed)
   var expected = List<Reading>(), last_stripped: DepositId? = none
   for _ in 0..rng.below(25) {
     move = moves[rng.below(moves.size)]

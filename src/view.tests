@@ -4,54 +4,43 @@ import random
 import ./chart { Line }
 import ./dig { Dig, Place }
 import ./history { SiteNumber }
-import ./keyboard { frame_after }
+import ./keyboard {
+  frame_after, on_small_site, screen_of, small_dig, smallest, standard, type_keys, unwrapped,
+}
 import ./material { Material }
 import ./reader { read_back }
 import ./samples { small_site }
 import ./site { Deposit, Site }
 import ./square { all_squares }
 
-// Returns the text on the screen after these keys are typed.
-fn screen_of(edit state: App, keys: Str, size: (Int, Int) = (80, 24)) -> Text {
-  var session = ui.Session.new(size)
-  frame_after(edit session, edit state, keys).text()
-}
-
-// On the small site, she starts over the brick floor, one step east of the shilling. The rows
-// are joined by spaces, so that a message can be found wherever it wraps.
-fn screen_after(keys: Str) -> Text {
-  var state = App.of(1, Dig.new(small_site()))
-  screen_of(edit state, keys).replace("\n", " ")
-}
-
 test "at first there's only soil" {
-  screen = screen_after("")
+  screen = on_small_site("")
   expect screen.contains("You're on A (garden soil).") and not screen.contains("floor")
 }
 
 test "a scrape says what comes up" {
-  expect screen_after(" ").contains("through A (garden soil), and B (brick floor) comes up")
-  expect screen_after("   ").contains("This is the natural gravel.")
-  expect screen_after("  x").contains("This is the natural gravel.")
+  expect on_small_site(" ").contains("through A (garden soil), and B (brick floor) comes up")
+  expect on_small_site("   ").contains("This is the natural gravel.")
+  expect on_small_site("  x").contains("This is the natural gravel.")
 }
 
 test "stripping the soil shows the plan, with a letter on each patch" {
-  screen = screen_after("x")
+  screen = on_small_site("x")
   expect screen.contains("You take 308 buckets of A (garden soil) away. New: B, C and D.")
   expect screen.contains("│----::D:::------------┴┬┴┬")
 }
 
 test "the arrows and hjkl both walk" {
-  expect screen_after("xh").contains("You're on B (clay floor).")
-  expect screen_after("x\x1b[D\x1b[A\x1b[A\x1b[C\x1b[B") == screen_after("xhkklj")
+  expect on_small_site("xh").contains("You're on B (clay floor).")
+  expect on_small_site("x\x1b[D\x1b[A\x1b[A\x1b[C\x1b[B") == on_small_site("xhkklj")
 }
 
 test "a coin is found, bagged and dates its floor" {
-  expect screen_after("xhx").contains("You stop at 1 find")
-  expect screen_after("xhxllf").contains("by a shilling of James I, dated 1605.")
-  expect screen_after("xh b").contains("clay floor           1605")
-  expect screen_after("xhb").contains("There's nothing here to bag.")
-  expect screen_after("f").contains("No find is waiting")
+  expect on_small_site("xhx").contains("You stop at 1 find")
+  expect on_small_site("xhxllf").contains("by a shilling of James I, dated 1605.")
+  expect on_small_site("xh b").contains("clay floor           1605")
+  expect on_small_site("xhb").contains("There's nothing here to bag.")
+  expect on_small_site("f").contains("No find is waiting")
 }
 
 // The "Not before" column, after she has bagged every coin in one square and typed `keys`. The soil
@@ -72,7 +61,7 @@ fn dates_after(keys: Str) -> List<Text> {
 
   for square in all_squares { site.heap(square) }
   var state = App.of(1, Dig.new(site))
-  rows = screen_of(edit state, " {" b ".repeat(5)}{keys}").lines()
+  rows = screen_of(edit state, " {" b ".repeat(5)}{keys}", standard).lines()
   rows[2..7].map(row => row.trim_end().last_bytes(4).to_int().map(year => "{year}") else "-")
 }
 
@@ -93,12 +82,12 @@ test "a date falls back when the record that gave it is erased" {
 }
 
 test "a coin dates nothing unless it's bagged" {
-  expect not screen_after(each("xh ", "xh f ")).contains("clay floor           1605")
+  expect not on_small_site(each("xh ", "xh f ")).contains("clay floor           1605")
 }
 
 test "she's told when she throws a find away" {
-  expect screen_after("xh f ").contains("spoil heap")
-  expect screen_after("xhxfx").contains("You throw out 1 unbagged find!")
+  expect on_small_site("xh f ").contains("spoil heap")
+  expect on_small_site("xhxfx").contains("You throw out 1 unbagged find!")
 }
 
 test "stripping takes all that shows of the deposit, however thick it is" {
@@ -115,7 +104,7 @@ test "stripping stops at every find that it uncovers" {
 
 test "each uncovered find is drawn, and no key loses any other" (number: SiteNumber, seed: u32) {
   set_time_limit(180s)
-  var state = App.new(number), session = ui.Session.new((80, 22)), rng = random.new(seed)
+  var state = App.new(number), session = ui.Session.new(smallest), rng = random.new(seed)
   for _ in 0..40 {
     before = copy state.dig
     key = rng.choice("xxx  ffbehjkl".char_list()) else panic("there are keys to choose from")
@@ -136,21 +125,16 @@ test "each uncovered find is drawn, and no key loses any other" (number: SiteNum
 
 test "on the smallest screen, a long message still says what she threw away" {
   var stripped = App.new(4), scraped = App.new(11)
-  expect screen_of(edit stripped, "hhhhhhhhhkk  fx", (80, 22))
-    .replace("\n", " ")
-    .contains("You throw out 1 unbagged find!")
-  expect screen_of(edit scraped, "hk    f ", (80, 22))
-    .replace("\n", " ")
-    .contains("a crown of the Commonwealth, dated 1649.")
+  expect unwrapped(edit stripped, "hhhhhhhhhkk  fx").contains("You throw out 1 unbagged find!")
+  expect unwrapped(edit scraped, "hk    f ").contains("a crown of the Commonwealth, dated 1649.")
 }
 
-// From here on: A is the soil, B the clay, C the brick and D the ash.
 test "following an edge says how the deposits lie" {
-  expect screen_after("e").contains("fills the trench")
-  expect screen_after("xe").contains("C (brick floor) meets B (clay floor), but you can't tell")
-  expect screen_after("xhhhhhhhhke")
+  expect on_small_site("e").contains("fills the trench")
+  expect on_small_site("xe").contains("C (brick floor) meets B (clay floor), but you can't tell")
+  expect on_small_site("xhhhhhhhhke")
     .contains("B (clay floor) dips and runs on beneath D (grey ash)")
-  expect screen_after("xhhhhhhhhkkkee").contains("D (grey ash) thins out and peels away from B")
+  expect on_small_site("xhhhhhhhhkkkee").contains("D (grey ash) thins out and peels away from B")
 }
 
 // What she's told after these keys, on a new dig at the smallest screen.
@@ -162,7 +146,7 @@ fn told_after(number: SiteNumber, keys: Str) -> Text {
 
 // The question that's open after these keys, as it reads on the smallest screen.
 fn asked_after(edit state: App, keys: Str) -> Text? {
-  rows = screen_of(edit state, keys, (80, 22)).lines()
+  rows = screen_of(edit state, keys).lines()
   (question, rest) = rows[18..].map(row => row.trim()).join(" ").cut_text(" (y/n)")
   if rest is none { none } else { "{question} (y/n)" }
 }
@@ -206,17 +190,17 @@ test "x asks about a deposit for as long as a square of it shows" {
 }
 
 test "a chain counts even if the middle of it is gone" {
-  expect screen_after("xrbaracx").contains("over C (brick floor) in your diagram: B. Strip")
+  expect on_small_site("xrbaracx").contains("over C (brick floor) in your diagram: B. Strip")
 }
 
 test "on the gravel, x asks nothing whatever her diagram says" {
-  expect screen_after("  rabrbcx").contains("This is the natural gravel.")
+  expect on_small_site("  rabrbcx").contains("This is the natural gravel.")
 }
 
 test "any key but y only closes the question" {
   set_time_limit(180s)
-  var before = App.of(1, Dig.new(small_site()))
-  screen = screen_of(edit before, "xrdc")
+  var before = small_dig()
+  screen = screen_of(edit before, "xrdc", standard)
 
   // These are Shift-Left, Ctrl-Right, Shift-Tab and Ctrl-Y.
   held: List<Text> = ["\x1b[1;2D", "\x1b[1;5C", "\x1b[Z", "\x19"]
@@ -224,7 +208,7 @@ test "any key but y only closes the question" {
     var state = copy before
     expect asked_after(edit state, "x") is not none
     if key != "y" {
-      expect screen_of(edit state, key) == screen and state == before
+      expect screen_of(edit state, key, standard) == screen and state == before
     }
   }
 }
@@ -248,36 +232,37 @@ test "a thick deposit's edge shows what it rests on" {
 }
 
 test "an edge that she has dug away isn't followed any further" {
-  expect screen_after("xe e").contains("E (river gravel) dips and runs on beneath")
+  expect on_small_site("xe e").contains("E (river gravel) dips and runs on beneath")
 }
 
 test "a record takes two letters" {
-  expect screen_after("xr").contains("Record: _ lies over")
-  expect screen_after("xrd").contains("Record: D (grey ash) lies over _")
-  expect screen_after("xrdB").contains("Recorded: D (grey ash) lies over B (clay floor).")
-  expect screen_after("xradrdbrab").contains("already had that order")
+  expect on_small_site("xr").contains("Record: _ lies over")
+  expect on_small_site("xrd").contains("Record: D (grey ash) lies over _")
+  expect on_small_site("xrdB").contains("Recorded: D (grey ash) lies over B (clay floor).")
+  expect on_small_site("xradrdbrab").contains("already had that order")
 }
 
 test "a circle is refused until a record in it is erased" {
-  expect screen_after("xradrdbrba")
+  expect on_small_site("xradrdbrba")
     .contains("Refused: B over A would make a circle, as you have A over D over B.")
-  expect screen_after("xraa").contains("Refused: A can't lie over itself.")
-  expect screen_after("xradrdbudbrba").contains("Recorded: B (clay floor) lies over A")
-  expect screen_after("xradrdbuab").contains("You have no record that A lies over B.")
+  expect on_small_site("xraa").contains("Refused: A can't lie over itself.")
+  expect on_small_site("xradrdbudbrba").contains("Recorded: B (clay floor) lies over A")
+  expect on_small_site("xradrdbuab").contains("You have no record that A lies over B.")
 }
 
 test "a prompt's keys don't dig, and can't name what's still buried" {
   for keys in ["rx", "r ", "rab"] {
-    screen = screen_after(keys)
+    screen = on_small_site(keys)
     expect screen.contains("No deposit has that letter") and not screen.contains("brick")
   }
 
-  expect screen_after("ra\x1b") == screen_after("")
+  expect on_small_site("ra\x1b") == on_small_site("")
 }
 
 test "her records build the diagram, without the lines that others imply" {
-  var state = App.of(1, Dig.new(small_site()))
-  rows = screen_of(edit state, "xh brabradrdbracd").lines().map(row => row.trim_prefix("│"))
+  var state = small_dig()
+  rows =
+    screen_of(edit state, "xh brabradrdbracd", standard).lines().map(row => row.trim_prefix("│"))
   for i, start in ["[A]  ", " ├───┐  ", "[C] [D]  ", "     │  ", "    [B]  "] {
     expect rows[2 + i].starts_with(start)
   }
@@ -287,32 +272,32 @@ test "her records build the diagram, without the lines that others imply" {
 }
 
 test "the notebook says what isn't placed, and no key digs from there" {
-  expect screen_after("xd").contains("Nothing is recorded yet.")
-  expect screen_after("xdrdb").contains("Not placed yet: A and C")
-  expect screen_after("dx hd") == screen_after("")
+  expect on_small_site("xd").contains("Nothing is recorded yet.")
+  expect on_small_site("xdrdb").contains("Not placed yet: A and C")
+  expect on_small_site("dx hd") == on_small_site("")
 }
 
 test "a wide screen shows the diagram beside the trench, and the arrows still walk" {
-  var state = App.of(1, Dig.new(small_site()))
+  var state = small_dig()
   screen = screen_of(edit state, "xrdb\x1b[D\x1b[A", (120, 30))
   expect screen.contains("Trench") and screen.contains("[D]")
   expect state.dig.position == samples.at(10, 6)
 }
 
 test "a small screen says so, and digs nothing" {
-  var state = App.of(1, Dig.new(small_site()))
+  var state = small_dig()
   expect screen_of(edit state, "x", (79, 24)).contains("at least 80 by 22")
   expect state.dig.seen.deposits.size == 1
 }
 
 test "the review takes a y, and then the dig is over" {
-  expect screen_after("v").contains("End the dig") and screen_after("vn") == screen_after("")
-  expect screen_after("vyx rab") == screen_after("vy")
-  expect screen_after("vyny").contains("A tavern lies under this garden.")
+  expect on_small_site("v").contains("End the dig") and on_small_site("vn") == on_small_site("")
+  expect on_small_site("vyx rab") == on_small_site("vy")
+  expect on_small_site("vyny").contains("A tavern lies under this garden.")
 }
 
 test "leaving the review takes a y, since she can't get it back" {
-  var state = App.of(1, Dig.new(small_site())), session = ui.Session.new((80, 22))
+  var state = small_dig(), session = ui.Session.new(smallest)
   review = frame_after(edit session, edit state, "xradvy").text()
   asked = frame_after(edit session, edit state, each("n", "q")).text()
   expect not session.has_quit() and asked.contains("(y/n)")
@@ -328,10 +313,10 @@ test "no key that's pressed or held ends her dig or her review, on any page" {
   set_time_limit(180s)
   to_review = List.filled_by(6, tab => "vy" + "\x1b[C".repeat(tab))
   to_page = each(to_review + ["", "d", "?"])
-  var before = App.of(1, Dig.new(small_site()))
-  _ = screen_of(edit before, "xrad{to_page}")
+  var before = small_dig()
+  type_keys(edit before, "xrad{to_page}")
   for key in List.filled_by(95, i => "{Char(u8(' ' + i))}") + special_keys {
-    var state = copy before, session = ui.Session.new((80, 22))
+    var state = copy before, session = ui.Session.new(smallest)
     for _ in 0..3 {
       _ = frame_after(edit session, edit state, key)
       expect not session.has_quit()
@@ -341,7 +326,7 @@ test "no key that's pressed or held ends her dig or her review, on any page" {
 }
 
 test "the review sorts her records, and leaves a guess unmarked" {
-  screen = screen_after("xradrbdrbcvy")
+  screen = on_small_site("xradrbdrbcvy")
   expect screen.contains("Your diagram has 1 of the ground's 5 links, with 1 wrong record.")
   expect screen.contains("You dug away 2 contacts and 0 finds unrecorded.")
   expect screen.contains("the opposite   B (clay floor) over D (grey ash)")
@@ -352,28 +337,28 @@ test "the review sorts her records, and leaves a guess unmarked" {
 }
 
 test "the review sets her diagram beside the ground's" {
-  expect screen_after("xradvy\x1b[C").contains("{"[A]".pad_end(30)}[A]")
-  expect screen_after("vy\x1b[C").contains("You recorded nothing.")
+  expect on_small_site("xradvy\x1b[C").contains("{"[A]".pad_end(30)}[A]")
+  expect on_small_site("vy\x1b[C").contains("You recorded nothing.")
 }
 
 const to_dug_away = "vy\x1b[C\x1b[C"
 const down = "\x1b[B"
 
 test "the review maps each contact and find that she dug away unrecorded" {
-  expect screen_after(to_dug_away).contains("You dug nothing away unrecorded.")
+  expect on_small_site(to_dug_away).contains("You dug nothing away unrecorded.")
 
   keys = "xrabrach f {to_dug_away}"
-  contact = screen_after(keys)
+  contact = on_small_site(keys)
   expect contact.contains("A (garden soil) lay directly on D (grey ash) here.")
   expect contact.count("│· · ::::::· ") == 3
 
-  find = screen_after("{keys}{down}{down}")
+  find = on_small_site("{keys}{down}{down}")
   expect find.contains("B (clay floor) held a shilling of James I, dated 1605.")
   expect find.contains("│{"· ".repeat(10)} $· ")
 }
 
 test "the review tells the real history, with its coins" {
-  screen = screen_after("x{to_dug_away}\x1b[C\x1b[C")
+  screen = on_small_site("x{to_dug_away}\x1b[C\x1b[C")
   expect screen.contains(
     "1620  C ┴┬ brick floor      A good year pays for a floor of brick. 1610  B --"
   )
@@ -382,10 +367,10 @@ test "the review tells the real history, with its coins" {
 
 test "the section shows the layers as they were, a row at a time" {
   keys = "x{to_dug_away}\x1b[C\x1b[C\x1b[C"
-  expect screen_after(keys).contains("│B--------------------$C┬┴┬")
-  expect screen_after(keys + "\x1b[A".repeat(4)).contains("│A.'.D::⚄::'.")
-  expect screen_after(keys + "\x1b[A".repeat(20)).contains("Row 1 of 14")
-  expect screen_after(keys + down.repeat(20)).contains("Row 14 of 14")
+  expect on_small_site(keys).contains("│B--------------------$C┬┴┬")
+  expect on_small_site(keys + "\x1b[A".repeat(4)).contains("│A.'.D::⚄::'.")
+  expect on_small_site(keys + "\x1b[A".repeat(20)).contains("Row 1 of 14")
+  expect on_small_site(keys + down.repeat(20)).contains("Row 14 of 14")
 }
 
 test "a pit's edge is a cut" {
@@ -394,43 +379,43 @@ test "a pit's edge is a cut" {
 
   site.heap(samples.at(11, 6))
   var state = App.of(1, Dig.new(site))
-  _ = screen_of(edit state, "ke")
+  type_keys(edit state, "ke")
   expect state.message.text
     == "Along this edge, B (cess pit) fills a hole that was cut into A (garden soil)."
-  _ = screen_of(edit state, "ke")
+  type_keys(edit state, "ke")
   expect state.message.text == "Along this edge, A (garden soil) is cut into by B (cess pit)."
 }
 
 test "the help fits on the screen, and digs nothing" {
   var state = App.new(1)
-  expect screen_of(edit state, "?", (80, 22)).contains("you won't be marked on it.")
-  expect screen_after("?x \x1b") == screen_after("")
+  expect screen_of(edit state, "?").contains("you won't be marked on it.")
+  expect on_small_site("?x \x1b") == on_small_site("")
 }
 
 test "the help says what an edge can't show" {
   var state = App.new(1)
-  page = screen_of(edit state, "?", (80, 22)).words().list().join(" ")
+  page = screen_of(edit state, "?").words().list().join(" ")
   expect page.contains("An edge shows an order only where one deposit rests directly on the other")
   expect page.contains("two deposits may have an order that their edge doesn't show.")
 }
 
 test "the help explains digging in sequence" {
   var state = App.new(1)
-  page = screen_of(edit state, "?", (80, 22)).words().list().join(" ")
+  page = screen_of(edit state, "?").words().list().join(" ")
   expect page.contains("Dig in sequence, latest first")
   expect page.contains("too soon if any edge could have warned you, but never judges a scrape.")
 }
 
 test "the help says what a tick means" {
   var state = App.new(1)
-  page = screen_of(edit state, "?", (80, 22)).words().list().join(" ")
+  page = screen_of(edit state, "?").words().list().join(" ")
   expect page.contains("A ✓ in the list means that you've dug away all that shows of a deposit.")
   expect page.contains("It goes if you uncover more.")
 }
 
 test "the help says when Space and x stop at a find" {
   var state = App.new(1)
-  page = screen_of(edit state, "?", (80, 22)).words().list().join(" ")
+  page = screen_of(edit state, "?").words().list().join(" ")
   expect page.contains("find underfoot, Space and x dig nothing until you press another key.")
   expect page.contains("After that, a stroke throws out an unbagged find.")
 }
@@ -463,7 +448,7 @@ const desk_keys = [
 test "nothing that's still buried shows on the screen" (choices: List<u8>) {
   set_time_limit(180s)
   keys = "x" + choices.first_items(30).map(choice => desk_keys[choice % desk_keys.size]).join("")
-  var one = App.of(1, Dig.new(small_site())), other = App.of(1, Dig.new(lookalike_site()))
+  var one = small_dig(), other = App.of(1, Dig.new(lookalike_site()))
   expect screen_of(edit one, keys, (120, 30)) == screen_of(edit other, keys, (120, 30))
 }
 
@@ -476,10 +461,10 @@ test "any dig can be played to the end of its review" (number: SiteNumber, choic
   set_time_limit(180s)
   var state = App.new(number)
   keys = choices.first_items(20).map(choice => digging_keys[choice % digging_keys.size]).join("")
-  _ = screen_of(edit state, keys + "\x1b", (80, 22))
-  expect screen_of(edit state, "vy", (80, 22)).contains("Your diagram has")
+  type_keys(edit state, keys + "\x1b")
+  expect screen_of(edit state, "vy").contains("Your diagram has")
   for _ in 0..5 {
-    expect screen_of(edit state, "\x1b[C{down}", (80, 22)).contains("new site")
+    expect screen_of(edit state, "\x1b[C{down}").contains("new site")
   }
 }
 
@@ -493,8 +478,8 @@ test "every site fits the list of deposits and the section" (number: SiteNumber)
 test "a diagram that's too wide to share the screen gets the ground's below it" {
   var state = App.new(1)
   records = "bcdefghijklm".char_list().map(lower => "ra{lower}").join("")
-  _ = screen_of(edit state, "x" + "xxxxxxxxh".repeat(12) + "xxxxxxxxl".repeat(22) + records)
-  rows = screen_of(edit state, "vy\x1b[C").lines()
+  type_keys(edit state, "x" + "xxxxxxxxh".repeat(12) + "xxxxxxxxl".repeat(22) + records)
+  rows = screen_of(edit state, "vy\x1b[C", standard).lines()
   expect rows.any(row => row.contains("[L] [M]"))
   expect rows.any(row => row.starts_with("What the ground could show"))
 }
@@ -659,7 +644,7 @@ test "a wide diagram doesn't hide the notebook's dates" {
 
 test "beside a narrow diagram, the dates need no scrolling" {
   var state = App.new(27)
-  expect screen_of(edit state, "xfbrabd", (80, 22)) == """
+  expect screen_of(edit state, "xfbrabd") == """
     Digging the Tavern Floor · site 27
     ╭ Sequence diagram, latest at the top ───────╮   Deposit             Not before
     │[A]                                         │ @ A '. garden soil          1713
@@ -706,7 +691,7 @@ test "the notebook has every date and the whole diagram, at any width of either"
 
 test "the longest message leaves room for every date" {
   var state = with_records(tiers("A B C D E F G H I J K L M N O"))
-  screen = screen_of(edit state, "droa", (80, 22))
+  screen = screen_of(edit state, "droa")
   expect_every_date(state, screen)
 }
 
@@ -765,8 +750,8 @@ fn letters_marked(state: App, page: Str, marker: Str) -> Text {
 }
 
 // The letters that have a tick and the one that has the @, after these keys on the smallest screen.
-fn marks_after(edit state: App, keys: Str) -> (Text, Text) {
-  screen = screen_of(edit state, keys, (80, 22))
+fn markers_after(edit state: App, keys: Str) -> (Text, Text) {
+  screen = screen_of(edit state, keys)
   ticked = letters_marked(state, screen, "✓")
   expect screen.count("✓") == ticked.size
   (ticked, letters_marked(state, screen, "@"))
@@ -781,16 +766,16 @@ fn list_rows(screen: Str, count: Size) -> List<Text> {
 
 test "a square left at a find holds the tick back, bagged or not" {
   var state = App.new(2)
-  expect marks_after(edit state, "") == ("", "A")
-  expect marks_after(edit state, "x") == ("", "B")
-  expect marks_after(edit state, "fb") == ("", "A")
-  expect marks_after(edit state, "h").0 == ""
-  expect marks_after(edit state, "lx") == ("A", "F")
+  expect markers_after(edit state, "") == ("", "A")
+  expect markers_after(edit state, "x") == ("", "B")
+  expect markers_after(edit state, "fb") == ("", "A")
+  expect markers_after(edit state, "h").0 == ""
+  expect markers_after(edit state, "lx") == ("A", "F")
 }
 
 test "a scrape that takes the last of a deposit ticks it" {
   var state = App.new(2)
-  expect marks_after(edit state, "xfb ") == ("A", "F")
+  expect markers_after(edit state, "xfb ") == ("A", "F")
   expect state.message.text
     == "You scrape through A (garden soil), and F (grey ash) comes up beneath it."
 }
@@ -798,25 +783,25 @@ test "a scrape that takes the last of a deposit ticks it" {
 test "a ticked deposit keeps its row and its date, and can be named in a record" {
   var state = App.new(7)
   rows: List<Text> = ["✓ A '. garden soil          1721", "  B ;; orange ash", "@ C __ chalk floor"]
-  expect list_rows(screen_of(edit state, "xfbfbx", (80, 22)), 3) == rows
-  expect list_rows(screen_of(edit state, "rah", (80, 22)), 3) == rows
+  expect list_rows(screen_of(edit state, "xfbfbx"), 3) == rows
+  expect list_rows(screen_of(edit state, "rah"), 3) == rows
   expect state.message.text == "Recorded: A (garden soil) lies over H (flagstone floor)."
-  notebook_page = screen_of(edit state, "d", (80, 22))
+  notebook_page = screen_of(edit state, "d")
   expect notebook_page.contains(notebook_title) and list_rows(notebook_page, 3) == rows
 }
 
 test "a deposit is ticked even if she threw its finds out" {
   var state = App.new(7)
-  screen = screen_of(edit state, "xfx", (80, 22))
+  screen = screen_of(edit state, "xfx")
   expect state.message.text.ends_with("You throw out 2 unbagged finds!")
   expect list_rows(screen, 1) == ["✓ A '. garden soil"]
 }
 
 test "each deposit's tick waits for its own last square" {
   var state = App.new(8)
-  expect marks_after(edit state, "xx").0 == ""
-  expect marks_after(edit state, "fbfbx").0 == "F"
-  expect screen_of(edit state, "", (80, 22)).contains("✓ F ^^ bottle pit           1695")
+  expect markers_after(edit state, "xx").0 == ""
+  expect markers_after(edit state, "fbfbx").0 == "F"
+  expect screen_of(edit state, "").contains("✓ F ^^ bottle pit           1695")
 }
 
 test "the list has its ticks under a wide diagram too" {
@@ -846,16 +831,16 @@ fn walk_onto(edit state: App, is_wanted: fn(Material) -> Bool) -> Bool {
 test "with the whole site stripped, all but the gravel is ticked" {
   var state = App.new(2)
   while walk_onto(edit state, material => material.kind is not :natural) { state.strip() }
-  expect marks_after(edit state, "") == ("ABCDEFGIJKLMNO", "H")
+  expect markers_after(edit state, "") == ("ABCDEFGIJKLMNO", "H")
 }
 
 test "a deposit that no longer shows is ticked until she uncovers more of it" {
   // She strips the clay (B), and leaves what's under the ash (D).
-  var state = App.of(1, Dig.new(small_site()))
-  expect marks_after(edit state, "xhxfx") == ("AB", "E")
-  expect marks_after(edit state, "hhhhhhkkk") == ("AB", "D")
-  expect marks_after(edit state, " h") == ("A", "D")
-  expect marks_after(edit state, "l ") == ("AB", "E")
+  var state = small_dig()
+  expect markers_after(edit state, "xhxfx") == ("AB", "E")
+  expect markers_after(edit state, "hhhhhhkkk") == ("AB", "D")
+  expect markers_after(edit state, " h") == ("A", "D")
+  expect markers_after(edit state, "l ") == ("AB", "E")
 }
 
 test "on either page, the list ticks just the deposits that don't show" (
@@ -868,9 +853,9 @@ test "on either page, the list ticks just the deposits that don't show" (
     keys = digging_keys[rng.below(digging_keys.size)]
 
     // Esc closes any question, or goes back to the trench.
-    _ = screen_of(edit state, "{keys}\x1b", (80, 22))
-    (ticked, _) = marks_after(edit state, "")
-    expect marks_after(edit state, "d").0 == ticked
+    type_keys(edit state, "{keys}\x1b")
+    (ticked, _) = markers_after(edit state, "")
+    expect markers_after(edit state, "d").0 == ticked
     state.page = :trench
     showing = Set.of(all_squares.map(square => state.dig.top(square)))
     for deposit in state.dig.seen.deposits {
