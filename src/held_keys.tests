@@ -3,7 +3,7 @@ import random
 import ./app { App }
 import ./dig { Dig, Place }
 import ./history { SiteNumber }
-import ./keyboard { dig_after, frame_of, small_dig, type_keys, unwrapped }
+import ./keyboard { dig_after, frame_of, small_dig, turn, type_keys, unwrapped }
 import ./samples { Actions, at, die, shilling, small_site }
 import ./site { Deposit }
 import ./square { all_squares }
@@ -20,7 +20,7 @@ test "a held Space stops at the find that it uncovers" {
   stopped = copy state
   expect unwrapped(edit state, "x{" ".repeat(20)}") == screen and state == stopped
   expect unwrapped(edit state, "vy").contains("You dug away 0 contacts and 0 finds")
-  expect unwrapped(edit state, "\x1b[C".repeat(3)).contains("You stripped nothing.")
+  expect unwrapped(edit state, turn(:marks, :digging)).contains("You stripped nothing.")
 }
 
 const through_the_wall =

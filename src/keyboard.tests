@@ -7,6 +7,28 @@ import ./history { SiteNumber }
 import ./samples { small_site }
 import ./view
 
+pub const up = "\x1b[A"
+pub const down = "\x1b[B"
+pub const right = "\x1b[C"
+pub const left = "\x1b[D"
+pub const page_up = "\x1b[5~"
+pub const page_down = "\x1b[6~"
+pub const escape = "\x1b"
+pub const enter = "\r"
+
+// Each printable character, and each other key that a widget might take. \x7f is Backspace.
+pub const plain_keys: List<Text> = List.filled_by(95, i => "{Char(u8(' ' + i))}")
+  + [up, down, right, left, page_up, page_down, escape, enter, "\t", "\x7f"]
+
+// From left to right.
+pub type ReviewPage = marks | diagrams | dug_away | digging | real_history | section
+
+// The keys that turn from one page of the review to a later one.
+pub fn turn(from: ReviewPage, to: ReviewPage) -> Text { right.repeat(Int(to) - Int(from)) }
+
+// The keys that end the dig, and open its review at this page.
+pub fn to_review(page: ReviewPage) -> Text { "vy{turn(:marks, page)}" }
+
 // Sizes of window, as columns and rows.
 pub const smallest = (80, 22)
 pub const standard = (80, 24)

@@ -6,7 +6,7 @@ import extra/tui { Color, Frame }
 import ./app { App }
 import ./dig { Dig }
 import ./history { SiteNumber }
-import ./keyboard { frame_after, frame_of }
+import ./keyboard { frame_after, frame_of, right, to_review }
 import ./material { Material }
 import ./plan
 import ./samples { Actions, at }
@@ -42,7 +42,7 @@ fn invisible(rows: [List<Cell>]) -> Set<Char> {
 
 test "with 16 colors, the textures show in the trench, the list and the section" {
   var state = App.new(each(2, 7))
-  for keys in ["x", "ee", "vy{"\x1b[C".repeat(5)}"] {
+  for keys in ["x", "ee", to_review(:section)] {
     expect invisible(shown(frame_of(edit state, keys), :ansi16)) == Set()
   }
 }
@@ -100,7 +100,7 @@ test "nothing on any page is drawn in its own background color" (
   for action in actions { samples.act(edit dig, action) }
 
   var state = App.of(number, dig), session = ui.Session.new((120, 60))
-  pages: List<Text> = ["e", "xy", "d", "?", "\rvy"] + List.filled(5, Text("\x1b[C"))
+  pages: List<Text> = ["e", "xy", "d", "?", "\rvy"] + List.filled(5, Text(right))
   for keys in pages {
     frame = frame_after(edit session, edit state, keys)
     for palette in palettes { expect invisible(shown(frame, palette)) == Set() }

@@ -2,7 +2,7 @@
 import random
 import ./app { App }
 import ./history { SiteNumber }
-import ./keyboard { dig_after, frame_after, screen_of, smallest }
+import ./keyboard { dig_after, down, frame_after, screen_of, smallest, to_review, turn, up }
 import ./samples
 import ./site { Site }
 
@@ -95,8 +95,11 @@ test "she can step through every loss on the smallest screen, and see just where
   })
 
   for i, (sentence, squares) in contacts + finds {
-    screen =
-      frame_after(edit session, edit state, if i == 0 { "\x1b[C\x1b[C" } else { "\x1b[B" }).text()
+    screen = frame_after(
+      edit session,
+      edit state,
+      if i == 0 { turn(:marks, :dug_away) } else { down },
+    ).text()
     expect screen.replace("\n", " ").contains(sentence)
     expect marked_squares(screen) == squares
   }
@@ -209,12 +212,10 @@ fn trench_from(screen: Str, top: Size) -> List<Text> {
   all_squares.map(square => "{grid[square.y][1 + 2 * square.x]}{grid[square.y][2 + 2 * square.x]}")
 }
 
-const to_digging = "vy\x1b[C\x1b[C\x1b[C"
-
 // Ends the dig, and goes down the Digging page on the smallest screen, to its last entry.
 fn read_digging(take dug: App) -> List<Reading> {
   var state = dug, session = ui.Session.new(smallest), readings = List<Reading>()
-  var frame = frame_after(edit session, edit state, to_digging)
+  var frame = frame_after(edit session, edit state, to_review(:digging))
   while state.bookmark.entry == readings.size {
     screen = frame.text()
     readings.push(Reading {
@@ -223,7 +224,7 @@ fn read_digging(take dug: App) -> List<Reading> {
       sentence: screen.lines()[18..21].join(" ").trim(),
     })
 
-    frame = frame_after(edit session, edit state, "\x1b[B")
+    frame = frame_after(edit session, edit state, down)
   }
 
   readings
@@ -242,7 +243,7 @@ test "going back to the soil after bagging a find makes one entry, which is the 
 
 test "scraping isn't judged, and nor is x on the gravel" {
   var state = dig_after(2, each("", "    ", "{" ".repeat(20)}x"))
-  expect screen_of(edit state, to_digging).contains("You stripped nothing.")
+  expect screen_of(edit state, to_review(:digging)).contains("You stripped nothing.")
 }
 
 test "a floor that was stripped too soon shows the edges that would have told her" {
@@ -298,10 +299,11 @@ test "a deposit has a second entry if she stripped another in between" {
 
 test "Up goes back, and the list of losses doesn't move this one" {
   var state = dig_after(31, "xxhxx"), session = ui.Session.new(smallest)
-  first = frame_after(edit session, edit state, "vy\x1b[C\x1b[C\x1b[B\x1b[B\x1b[C").text()
+  keys = to_review(:dug_away) + down + down + turn(:dug_away, :digging)
+  first = frame_after(edit session, edit state, keys).text()
   expect first.contains("Nothing lay on A (garden soil).")
-  expect frame_after(edit session, edit state, "\x1b[B").text().contains("B still lay on G")
-  expect frame_after(edit session, edit state, "\x1b[A\x1b[A").text() == first
+  expect frame_after(edit session, edit state, down).text().contains("B still lay on G")
+  expect frame_after(edit session, edit state, up + up).text() == first
 }
 
 const moves: List<Text> = [

@@ -5,7 +5,8 @@ import ./chart { Line }
 import ./dig { Dig, Place }
 import ./history { SiteNumber }
 import ./keyboard {
-  frame_after, on_small_site, screen_of, small_dig, smallest, standard, type_keys, unwrapped,
+  ReviewPage, down, escape, frame_after, left, on_small_site, plain_keys, right, to_review, up,
+  screen_of, small_dig, smallest, standard, type_keys, unwrapped,
 }
 import ./material { Material }
 import ./reader { read_back }
@@ -32,7 +33,7 @@ test "stripping the soil shows the plan, with a letter on each patch" {
 
 test "the arrows and hjkl both walk" {
   expect on_small_site("xh").contains("You're on B (clay floor).")
-  expect on_small_site("x\x1b[D\x1b[A\x1b[A\x1b[C\x1b[B") == on_small_site("xhkklj")
+  expect on_small_site("x{left}{up}{up}{right}{down}") == on_small_site("xhkklj")
 }
 
 test "a coin is found, bagged and dates its floor" {
@@ -204,7 +205,7 @@ test "any key but y only closes the question" {
 
   // These are Shift-Left, Ctrl-Right, Shift-Tab and Ctrl-Y.
   held: List<Text> = ["\x1b[1;2D", "\x1b[1;5C", "\x1b[Z", "\x19"]
-  for key in List.filled_by(95, i => "{Char(u8(' ' + i))}") + special_keys + held {
+  for key in plain_keys + held {
     var state = copy before
     expect asked_after(edit state, "x") is not none
     if key != "y" {
@@ -256,7 +257,7 @@ test "a prompt's keys don't dig, and can't name what's still buried" {
     expect screen.contains("No deposit has that letter") and not screen.contains("brick")
   }
 
-  expect on_small_site("ra\x1b") == on_small_site("")
+  expect on_small_site("ra{escape}") == on_small_site("")
 }
 
 test "her records build the diagram, without the lines that others imply" {
@@ -279,7 +280,7 @@ test "the notebook says what isn't placed, and no key digs from there" {
 
 test "a wide screen shows the diagram beside the trench, and the arrows still walk" {
   var state = small_dig()
-  screen = screen_of(edit state, "xrdb\x1b[D\x1b[A", (120, 30))
+  screen = screen_of(edit state, "xrdb{left}{up}", (120, 30))
   expect screen.contains("Trench") and screen.contains("[D]")
   expect state.dig.position == samples.at(10, 6)
 }
@@ -304,18 +305,12 @@ test "leaving the review takes a y, since she can't get it back" {
   expect frame_after(edit session, edit state, "n").text() == review
 }
 
-// Up, Down, Right, Left, Page Up, Page Down, Esc, Enter, Tab and Backspace.
-const special_keys: List<Text> = [
-  "\x1b[A", "\x1b[B", "\x1b[C", "\x1b[D", "\x1b[5~", "\x1b[6~", "\x1b", "\r", "\t", "\x7f",
-]
-
 test "no key that's pressed or held ends her dig or her review, on any page" {
   set_time_limit(180s)
-  to_review = List.filled_by(6, tab => "vy" + "\x1b[C".repeat(tab))
-  to_page = each(to_review + ["", "d", "?"])
+  to_page = each(ReviewPage.all.map(page => to_review(page)) + ["", "d", "?"])
   var before = small_dig()
   type_keys(edit before, "xrad{to_page}")
-  for key in List.filled_by(95, i => "{Char(u8(' ' + i))}") + special_keys {
+  for key in plain_keys {
     var state = copy before, session = ui.Session.new(smallest)
     for _ in 0..3 {
       _ = frame_after(edit session, edit state, key)
@@ -337,17 +332,14 @@ test "the review sorts her records, and leaves a guess unmarked" {
 }
 
 test "the review sets her diagram beside the ground's" {
-  expect on_small_site("xradvy\x1b[C").contains("{"[A]".pad_end(30)}[A]")
-  expect on_small_site("vy\x1b[C").contains("You recorded nothing.")
+  expect on_small_site("xrad{to_review(:diagrams)}").contains("{"[A]".pad_end(30)}[A]")
+  expect on_small_site(to_review(:diagrams)).contains("You recorded nothing.")
 }
 
-const to_dug_away = "vy\x1b[C\x1b[C"
-const down = "\x1b[B"
-
 test "the review maps each contact and find that she dug away unrecorded" {
-  expect on_small_site(to_dug_away).contains("You dug nothing away unrecorded.")
+  expect on_small_site(to_review(:dug_away)).contains("You dug nothing away unrecorded.")
 
-  keys = "xrabrach f {to_dug_away}"
+  keys = "xrabrach f {to_review(:dug_away)}"
   contact = on_small_site(keys)
   expect contact.contains("A (garden soil) lay directly on D (grey ash) here.")
   expect contact.count("│· · ::::::· ") == 3
@@ -358,7 +350,7 @@ test "the review maps each contact and find that she dug away unrecorded" {
 }
 
 test "the review tells the real history, with its coins" {
-  screen = on_small_site("x{to_dug_away}\x1b[C\x1b[C")
+  screen = on_small_site("x{to_review(:real_history)}")
   expect screen.contains(
     "1620  C ┴┬ brick floor      A good year pays for a floor of brick. 1610  B --"
   )
@@ -366,10 +358,10 @@ test "the review tells the real history, with its coins" {
 }
 
 test "the section shows the layers as they were, a row at a time" {
-  keys = "x{to_dug_away}\x1b[C\x1b[C\x1b[C"
+  keys = "x{to_review(:section)}"
   expect on_small_site(keys).contains("│B--------------------$C┬┴┬")
-  expect on_small_site(keys + "\x1b[A".repeat(4)).contains("│A.'.D::⚄::'.")
-  expect on_small_site(keys + "\x1b[A".repeat(20)).contains("Row 1 of 14")
+  expect on_small_site(keys + up.repeat(4)).contains("│A.'.D::⚄::'.")
+  expect on_small_site(keys + up.repeat(20)).contains("Row 1 of 14")
   expect on_small_site(keys + down.repeat(20)).contains("Row 14 of 14")
 }
 
@@ -389,7 +381,7 @@ test "a pit's edge is a cut" {
 test "the help fits on the screen, and digs nothing" {
   var state = App.new(1)
   expect screen_of(edit state, "?").contains("you won't be marked on it.")
-  expect on_small_site("?x \x1b") == on_small_site("")
+  expect on_small_site("?x {escape}") == on_small_site("")
 }
 
 test "the help says what an edge can't show" {
@@ -461,10 +453,10 @@ test "any dig can be played to the end of its review" (number: SiteNumber, choic
   set_time_limit(180s)
   var state = App.new(number)
   keys = choices.first_items(20).map(choice => digging_keys[choice % digging_keys.size]).join("")
-  type_keys(edit state, keys + "\x1b")
+  type_keys(edit state, keys + escape)
   expect screen_of(edit state, "vy").contains("Your diagram has")
   for _ in 0..5 {
-    expect screen_of(edit state, "\x1b[C{down}").contains("new site")
+    expect screen_of(edit state, "{right}{down}").contains("new site")
   }
 }
 
@@ -479,7 +471,7 @@ test "a diagram that's too wide to share the screen gets the ground's below it" 
   var state = App.new(1)
   records = "bcdefghijklm".char_list().map(lower => "ra{lower}").join("")
   type_keys(edit state, "x" + "xxxxxxxxh".repeat(12) + "xxxxxxxxl".repeat(22) + records)
-  rows = screen_of(edit state, "vy\x1b[C", standard).lines()
+  rows = screen_of(edit state, to_review(:diagrams), standard).lines()
   expect rows.any(row => row.contains("[L] [M]"))
   expect rows.any(row => row.starts_with("What the ground could show"))
 }
@@ -518,7 +510,6 @@ fn without_shortcuts(lines: [Line]) -> Set<Line> {
 const notebook_title = " Sequence diagram"
 const her_title = "Your diagram"
 const grounds_title = "What the ground could show"
-const to_diagrams = "vy\x1b[C"
 
 // Reads the diagram that's drawn under `title`. It reaches to the side of its panel or the next
 // title, and down to the first words.
@@ -526,11 +517,11 @@ fn diagram_under(screen: Str, title: Str) -> Set<Line> {
   rows = screen.lines()
   top = rows.find_where(row => row.contains(title)) else panic("the screen has no {title}")
   (before, some(after)) = rows[top].cut_text(title) else panic("it's in this row")
-  left = before.char_count()
+  start = before.char_count()
   (gap, neighbor) = after.replace(grounds_title, "╮").cut_text("╮")
-  right = if neighbor is none { 200 } else { left + title.size + gap.char_count() }
+  stop = if neighbor is none { 200 } else { start + title.size + gap.char_count() }
   below = rows[top + 1..].map(
-    row => row.pad_end(200).char_list()[left..right].map(char => "{char}").join("")
+    row => row.pad_end(200).char_list()[start..stop].map(char => "{char}").join("")
   )
   end = below.find_where(row => row.bytes.any(byte => byte is 'a'..='z')) else below.size
   Set.of(read_back(below[..end]))
@@ -582,7 +573,7 @@ test "each diagram on the screen reads back as its order, with 15 deposits" (see
   in_notebook = screen_of(edit state, "d", (80, 120))
   expect diagram_under(in_notebook, notebook_title) == without_shortcuts(records)
   expect_every_date(state, in_notebook)
-  in_review = screen_of(edit state, to_diagrams, (rng.between(80, 100), 120))
+  in_review = screen_of(edit state, to_review(:diagrams), (rng.between(80, 100), 120))
   expect_both_diagrams(state, in_review, records)
 }
 
@@ -625,7 +616,7 @@ test "the tallest, widest and busiest diagrams can be read whole on the smallest
   in_notebook = scrolled_page(edit state, "d", 19)
   expect diagram_under(in_notebook, notebook_title) == Set.of(records)
   expect_every_date(state, in_notebook)
-  in_review = scrolled_page(edit state, to_diagrams, 21)
+  in_review = scrolled_page(edit state, to_review(:diagrams), 21)
   expect_both_diagrams(state, in_review, records)
 }
 
@@ -853,7 +844,7 @@ test "on either page, the list ticks just the deposits that don't show" (
     keys = digging_keys[rng.below(digging_keys.size)]
 
     // Esc closes any question, or goes back to the trench.
-    type_keys(edit state, "{keys}\x1b")
+    type_keys(edit state, "{keys}{escape}")
     (ticked, _) = markers_after(edit state, "")
     expect markers_after(edit state, "d").0 == ticked
     state.page = :trench

@@ -9,6 +9,9 @@ import extra/tui
 import /src/history
 import /src/square { all_squares }
 
+// Right, three times.
+const marks_to_digging = "\x1b[C".repeat(3)
+
 // Plays the program's output on `screen`, which is a terminal emulator, until that shows `text`.
 fn wait_for(terminal: net.Conn, edit screen: tui.Pane, text: Str) {
   while not screen.frame(0).text().contains(text) {
@@ -98,7 +101,7 @@ fn strip_square_by_square(terminal: net.Conn, edit screen: tui.Pane) {
 
   terminal.add("vy".bytes)
   wait_for(terminal, edit screen, "deposits too soon.")
-  terminal.add("\x1b[C\x1b[C\x1b[C".bytes)
+  terminal.add(marks_to_digging.bytes)
   wait_for(terminal, edit screen, "still lay on B (brick floor).")
 
   // End goes to the last entry.
