@@ -1,7 +1,7 @@
 // A key that's held repeats faster than she can see what it uncovers.
 import random
 import ./app { App }
-import ./dig { Dig, Place }
+import ./dig { Dig }
 import ./history { SiteNumber }
 import ./keyboard { dig_after, frame_of, small_dig, turn, type_keys, unwrapped }
 import ./samples { Actions, at, die, shilling, small_site }
@@ -130,12 +130,6 @@ test "no run of Space and x loses a find that it uncovered" (
   for keys in [" ".repeat(30), "x".repeat(30), mixed] {
     var state = App.of(number, before)
     type_keys(edit state, keys)
-    for square in all_squares {
-      for level in state.dig.level(square) + 1..=before.level(square) {
-        if before.site.column(square)[level].find is none { continue }
-        was_shown = level == before.level(square) and before.showing_find(square) is not none
-        expect was_shown or before.is_bagged(Place { square, level })
-      }
-    }
+    expect samples.covered_finds_lost(before, state.dig) == []
   }
 }

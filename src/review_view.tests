@@ -356,21 +356,7 @@ test "each of hundreds of entries can be read whole" {
   set_time_limit(180s)
   var state = App.new(2), names = List<Text>()
   for square in all_squares {
-    while state.dig.position != square {
-      here = state.dig.position
-      state.walk(
-        if here.y > square.y {
-          :north
-        } else if here.y < square.y {
-          :south
-        } else if here.x > square.x {
-          :west
-        } else {
-          :east
-        }
-      )
-    }
-
+    samples.walk_to(edit state, square)
     while state.letter(state.dig.top(square)) == 'A' {
       state.lift_trowel()
       state.scrape()

@@ -1,5 +1,7 @@
-// A small site that tests can reason about by hand, and random things for a student to do.
-import ./dig { Dig }
+// Sites that tests can reason about by hand, things for a student to do, and a check of what she
+// lost by doing them.
+import ./app { App }
+import ./dig { Dig, Place }
 import ./material { Material }
 import ./order { DepositId, Link }
 import ./site { Deposit, Find, Site }
@@ -94,4 +96,30 @@ pub fn act(edit dig: Dig, action: Action) {
       if not records.is_empty() { _ = dig.diagram.erase(records[choice % records.size]) }
     }
   }
+}
+
+// Walks a step at a time, since an App has no command that goes straight to a square.
+pub fn walk_to(edit state: App, goal: Square) {
+  while state.dig.position.x != goal.x {
+    state.walk(if state.dig.position.x < goal.x { :east } else { :west })
+  }
+
+  while state.dig.position.y != goal.y {
+    state.walk(if state.dig.position.y < goal.y { :south } else { :north })
+  }
+}
+
+// Where she has dug away a find since `before` that was then neither uncovered nor in her bag.
+pub fn covered_finds_lost(before: Dig, after: Dig) -> List<Place> {
+  var lost = List<Place>()
+  for square in all_squares {
+    for level in after.level(square) + 1..=before.level(square) {
+      if before.site.column(square)[level].find is none { continue }
+      place = Place { square, level }
+      was_uncovered = level == before.level(square) and before.showing_find(square) is not none
+      if not was_uncovered and not before.is_bagged(place) { lost.push(place) }
+    }
+  }
+
+  lost
 }

@@ -2,7 +2,7 @@
 import graph
 import random
 import ./chart { Line }
-import ./dig { Dig, Place }
+import ./dig { Dig }
 import ./history { SiteNumber }
 import ./keyboard {
   ReviewPage, down, escape, frame_after, left, on_small_site, plain_keys, right, to_review, up,
@@ -12,7 +12,7 @@ import ./material { Material }
 import ./reader { read_back }
 import ./samples { small_site }
 import ./site { Deposit, Site }
-import ./square { all_squares }
+import ./square { Square, all_squares }
 
 test "at first there's only soil" {
   screen = on_small_site("")
@@ -114,13 +114,9 @@ test "each uncovered find is drawn, and no key loses any other" (number: SiteNum
       if state.dig.showing_find(square) is some(find) {
         expect "{rows[2 + square.y][2 + 2 * square.x]}" == plan.symbol(find)
       }
-
-      for level in state.dig.level(square) + 1..=before.level(square) {
-        if before.site.column(square)[level].find is none { continue }
-        was_shown = level == before.level(square) and before.showing_find(square) is not none
-        expect was_shown or before.is_bagged(Place { square, level })
-      }
     }
+
+    expect samples.covered_finds_lost(before, state.dig) == []
   }
 }
 
@@ -803,25 +799,17 @@ test "the list has its ticks under a wide diagram too" {
   expect page.contains("│@ F :: grey ash")
 }
 
-// Walks to the first square that shows a deposit that `is_wanted`, and returns whether there is
-// one.
-fn walk_onto(edit state: App, is_wanted: fn(Material) -> Bool) -> Bool {
-  goal = all_squares.first_where(square => is_wanted(state.dig.material(state.dig.top(square))))
-    else return false
-  while state.dig.position.x != goal.x {
-    state.walk(if state.dig.position.x < goal.x { :east } else { :west })
-  }
-
-  while state.dig.position.y != goal.y {
-    state.walk(if state.dig.position.y < goal.y { :south } else { :north })
-  }
-
-  true
+fn first_above_gravel(dig: Dig) -> Square? {
+  all_squares.first_where(square => dig.material(dig.top(square)).kind is not :natural)
 }
 
 test "with the whole site stripped, all but the gravel is ticked" {
   var state = App.new(2)
-  while walk_onto(edit state, material => material.kind is not :natural) { state.strip() }
+  while first_above_gravel(state.dig) is some(square) {
+    samples.walk_to(edit state, square)
+    state.strip()
+  }
+
   expect markers_after(edit state, "") == ("ABCDEFGIJKLMNO", "H")
 }
 
