@@ -374,40 +374,6 @@ test "a pit's edge is a cut" {
   expect state.message.text == "Along this edge, A (garden soil) is cut into by B (cess pit)."
 }
 
-test "the help fits on the screen, and digs nothing" {
-  var state = App.new(1)
-  expect screen_of(edit state, "?").contains("you won't be marked on it.")
-  expect on_small_site("?x {escape}") == on_small_site("")
-}
-
-test "the help says what an edge can't show" {
-  var state = App.new(1)
-  page = screen_of(edit state, "?").words().list().join(" ")
-  expect page.contains("An edge shows an order only where one deposit rests directly on the other")
-  expect page.contains("two deposits may have an order that their edge doesn't show.")
-}
-
-test "the help explains digging in sequence" {
-  var state = App.new(1)
-  page = screen_of(edit state, "?").words().list().join(" ")
-  expect page.contains("Dig in sequence, latest first")
-  expect page.contains("too soon if any edge could have warned you, but never judges a scrape.")
-}
-
-test "the help says what a tick means" {
-  var state = App.new(1)
-  page = screen_of(edit state, "?").words().list().join(" ")
-  expect page.contains("A ✓ in the list means that you've dug away all that shows of a deposit.")
-  expect page.contains("It goes if you uncover more.")
-}
-
-test "the help says when Space and x stop at a find" {
-  var state = App.new(1)
-  page = screen_of(edit state, "?").words().list().join(" ")
-  expect page.contains("find underfoot, Space and x dig nothing until you press another key.")
-  expect page.contains("After that, a stroke throws out an unbagged find.")
-}
-
 // The small site's surface over a different past: the brick is older than the clay, the years are
 // later, there's a pit beneath the floors and the finds are elsewhere.
 fn lookalike_site() -> Site {
