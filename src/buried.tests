@@ -6,9 +6,10 @@ import extra/term_ui as ui
 import ./app { App }
 import ./dig { Dig, Place }
 import ./history { SiteNumber }
-import ./keyboard { frame_after }
+import ./keyboard { frame_after, screen_of, small_dig }
 import ./material { Material }
 import ./order { DepositId }
+import ./samples { small_site }
 import ./site { Deposit, Find, Site, Spit }
 import ./square { Direction, Square, all_squares }
 
@@ -228,4 +229,36 @@ test "a tick doesn't say whether more of a deposit is buried" {
   })
 
   expect dig.is_ticked(brick) and left == 67
+}
+
+// The small site's surface over a different past: the brick is older than the clay, the years are
+// later, there's a pit beneath the floors and the finds are elsewhere.
+fn lookalike_site() -> Site {
+  var site = Site.new(Deposit { material: :river_gravel, laid: 1700 })
+  site.begin(Deposit { material: :green_cess, laid: 1705 })
+  site.heap(samples.at(15, 3), :coin(:crown, 1701))
+  var year = 1705
+  for material in [Material.red_brick, :beaten_clay, :wood_ash, :garden_soil] {
+    year += 10
+    site.begin(Deposit { material, laid: year })
+    model = small_site()
+    for square in all_squares {
+      if model.column(square).any(spit => model.deposits[spit.deposit].material == material) {
+        site.heap(square)
+      }
+    }
+  }
+
+  site
+}
+
+const desk_keys = [
+  "h", "j", "k", "l", "e", "f", "b", "d", "rab", "rac", "rbc", "rcb", "rdb", "rbd", "rae", "ubc",
+]
+
+test "nothing that's still buried shows on the screen" (choices: List<u8>) {
+  set_time_limit(180s)
+  keys = "x" + choices.first_items(30).map(choice => desk_keys[choice % desk_keys.size]).join("")
+  var one = small_dig(), other = App.of(1, Dig.new(lookalike_site()))
+  expect screen_of(edit one, keys, (120, 30)) == screen_of(edit other, keys, (120, 30))
 }

@@ -1,10 +1,15 @@
-// The review's contents are proved, so these check that its pages show them.
+// The review's contents are proved, so these check that its pages show them, from left to right.
 import random
 import ./app { App }
 import ./history { SiteNumber }
-import ./keyboard { dig_after, down, frame_after, screen_of, smallest, to_review, turn, up }
+import ./keyboard {
+  dig_after, down, frame_after, on_small_site, screen_of, smallest, standard, to_review, turn,
+  type_keys, up,
+}
 import ./samples
 import ./site { Site }
+
+const cant_all_be_true = "Can't all be true: together these run against the ground"
 
 // A window that shows the whole of Marks.
 const tall = (80, 80)
@@ -36,6 +41,23 @@ fn listed_under(screen: Str, title: Str) -> List<Text> {
   below = rows[top + 1..]
   end = below.find_where(row => not row.starts_with("  ")) else below.size
   below[..end].map(row => copy row.trim())
+}
+
+// Marks, after these keys on a new dig.
+fn marks_after(number: SiteNumber, keys: Str, size: (Int, Int) = tall) -> Text {
+  var state = App.new(number)
+  screen_of(edit state, "{keys}vy", size)
+}
+
+test "the review sorts her records, and leaves a guess unmarked" {
+  screen = on_small_site("xradrbdrbcvy")
+  expect screen.contains("Your diagram has 1 of the ground's 5 links, with 1 wrong record.")
+  expect screen.contains("You dug away 2 contacts and 0 finds unrecorded.")
+  expect screen.contains("the opposite   B (clay floor) over D (grey ash)")
+  expect screen.contains("which came first   B (clay floor) over C (brick floor)")
+  expect screen.contains("Right   A (garden soil) over D (grey ash)")
+  expect screen.contains("A (garden soil) over C (brick floor), now dug away")
+  expect screen.contains("B (clay floor) over E (river gravel), still in the ground")
 }
 
 test "each record and each missed link is listed under its own heading" (number: SiteNumber) {
@@ -74,43 +96,6 @@ test "each record and each missed link is listed under its own heading" (number:
   expect state.dig.seen.deposits.all(id => review.lettering.letter(id) == state.letter(id))
 }
 
-// The squares that aren't dots on the plan of "Where it was".
-fn marked_squares(screen: Str) -> Set<Square> {
-  grid = screen.lines()[3..].map(row => row.char_list())
-  Set.of(all_squares.filter(square => grid[square.y][1 + 2 * square.x] != '·'))
-}
-
-test "she can step through every loss on the smallest screen, and see just where it was" (
-  number: SiteNumber,
-) {
-  set_time_limit(180s)
-  (finished, review) = reviewed(number)
-  var state = finished, session = ui.Session.new(smallest)
-  contacts = review.lost_contacts.map(
-    lost => (in_words(state, review, lost.link, "lay directly on"), Set.of(lost.squares))
-  )
-  finds = review.lost_finds.map(lost => {
-    holder = state.name(lost.deposit)
-    ("{holder} held {words.describe(lost.find)}.", Set.of([lost.place.square]))
-  })
-
-  for i, (sentence, squares) in contacts + finds {
-    screen = frame_after(
-      edit session,
-      edit state,
-      if i == 0 { turn(:marks, :dug_away) } else { down },
-    ).text()
-    expect screen.replace("\n", " ").contains(sentence)
-    expect marked_squares(screen) == squares
-  }
-}
-
-// Marks, after these keys on a new dig.
-fn marks_after(number: SiteNumber, keys: Str, size: (Int, Int) = tall) -> Text {
-  var state = App.new(number)
-  screen_of(edit state, "{keys}vy", size)
-}
-
 test "the summary's third line counts each deposit that was stripped too soon, once" {
   (number, keys, count) = each(
     (2, "xfbx", "0 deposits"),
@@ -123,8 +108,6 @@ test "the summary's third line counts each deposit that was stripped too soon, o
     .lines()[5]
     .starts_with("You stripped {count} too soon. ")
 }
-
-const cant_all_be_true = "Can't all be true: together these run against the ground"
 
 test "a chain of records that runs against the ground can't all be true" {
   screen = marks_after(2, "xrejrjgrck")
@@ -198,6 +181,64 @@ test "she's told that her records can't all be true just when they fit no histor
   standing =
     dig.diagram.records.filter(link => not wrong.has(in_words(state, review, link, "over")))
   expect screen.contains("of your records can't all be true.") != fits_a_history(dig.site, standing)
+}
+
+test "the review sets her diagram beside the ground's" {
+  expect on_small_site("xrad{to_review(:diagrams)}").contains("{"[A]".pad_end(30)}[A]")
+  expect on_small_site(to_review(:diagrams)).contains("You recorded nothing.")
+}
+
+test "a diagram that's too wide to share the screen gets the ground's below it" {
+  var state = App.new(1)
+  records = "bcdefghijklm".char_list().map(lower => "ra{lower}").join("")
+  type_keys(edit state, "x" + "xxxxxxxxh".repeat(12) + "xxxxxxxxl".repeat(22) + records)
+  rows = screen_of(edit state, to_review(:diagrams), standard).lines()
+  expect rows.any(row => row.contains("[L] [M]"))
+  expect rows.any(row => row.starts_with("What the ground could show"))
+}
+
+test "the review maps each contact and find that she dug away unrecorded" {
+  expect on_small_site(to_review(:dug_away)).contains("You dug nothing away unrecorded.")
+
+  keys = "xrabrach f {to_review(:dug_away)}"
+  contact = on_small_site(keys)
+  expect contact.contains("A (garden soil) lay directly on D (grey ash) here.")
+  expect contact.count("│· · ::::::· ") == 3
+
+  find = on_small_site("{keys}{down}{down}")
+  expect find.contains("B (clay floor) held a shilling of James I, dated 1605.")
+  expect find.contains("│{"· ".repeat(10)} $· ")
+}
+
+// The squares that aren't dots on the plan of "Where it was".
+fn marked_squares(screen: Str) -> Set<Square> {
+  grid = screen.lines()[3..].map(row => row.char_list())
+  Set.of(all_squares.filter(square => grid[square.y][1 + 2 * square.x] != '·'))
+}
+
+test "she can step through every loss on the smallest screen, and see just where it was" (
+  number: SiteNumber,
+) {
+  set_time_limit(180s)
+  (finished, review) = reviewed(number)
+  var state = finished, session = ui.Session.new(smallest)
+  contacts = review.lost_contacts.map(
+    lost => (in_words(state, review, lost.link, "lay directly on"), Set.of(lost.squares))
+  )
+  finds = review.lost_finds.map(lost => {
+    holder = state.name(lost.deposit)
+    ("{holder} held {words.describe(lost.find)}.", Set.of([lost.place.square]))
+  })
+
+  for i, (sentence, squares) in contacts + finds {
+    screen = frame_after(
+      edit session,
+      edit state,
+      if i == 0 { turn(:marks, :dug_away) } else { down },
+    ).text()
+    expect screen.replace("\n", " ").contains(sentence)
+    expect marked_squares(screen) == squares
+  }
 }
 
 // The Digging page with one entry chosen. `trench` has the two cells of each square.
@@ -382,4 +423,20 @@ test "the longest sentence can be read whole" {
   state.strip()
   expect read_digging(state)[0].sentence
     == "A, C, D, E, F, G, H, I, J, K, L, M, N and O still lay on B (flagstone floor). Its edges at !! would have told you."
+}
+
+test "the review tells the real history, with its coins" {
+  screen = on_small_site("x{to_review(:real_history)}")
+  expect screen.contains(
+    "1620  C ┴┬ brick floor      A good year pays for a floor of brick. 1610  B --"
+  )
+  expect screen.contains("A coin of 1605")
+}
+
+test "the section shows the layers as they were, a row at a time" {
+  keys = "x{to_review(:section)}"
+  expect on_small_site(keys).contains("│B--------------------$C┬┴┬")
+  expect on_small_site(keys + up.repeat(4)).contains("│A.'.D::⚄::'.")
+  expect on_small_site(keys + up.repeat(20)).contains("Row 1 of 14")
+  expect on_small_site(keys + down.repeat(20)).contains("Row 14 of 14")
 }

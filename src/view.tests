@@ -5,8 +5,8 @@ import ./chart { Line }
 import ./dig { Dig }
 import ./history { SiteNumber }
 import ./keyboard {
-  ReviewPage, down, escape, frame_after, left, on_small_site, plain_keys, right, to_review, up,
-  screen_of, small_dig, smallest, standard, type_keys, unwrapped,
+  ReviewPage, down, escape, frame_after, left, on_small_site, plain_keys, right, screen_of,
+  small_dig, smallest, standard, to_review, type_keys, unwrapped, up,
 }
 import ./material { Material }
 import ./reader { read_back }
@@ -316,51 +316,6 @@ test "no key that's pressed or held ends her dig or her review, on any page" {
   }
 }
 
-test "the review sorts her records, and leaves a guess unmarked" {
-  screen = on_small_site("xradrbdrbcvy")
-  expect screen.contains("Your diagram has 1 of the ground's 5 links, with 1 wrong record.")
-  expect screen.contains("You dug away 2 contacts and 0 finds unrecorded.")
-  expect screen.contains("the opposite   B (clay floor) over D (grey ash)")
-  expect screen.contains("which came first   B (clay floor) over C (brick floor)")
-  expect screen.contains("Right   A (garden soil) over D (grey ash)")
-  expect screen.contains("A (garden soil) over C (brick floor), now dug away")
-  expect screen.contains("B (clay floor) over E (river gravel), still in the ground")
-}
-
-test "the review sets her diagram beside the ground's" {
-  expect on_small_site("xrad{to_review(:diagrams)}").contains("{"[A]".pad_end(30)}[A]")
-  expect on_small_site(to_review(:diagrams)).contains("You recorded nothing.")
-}
-
-test "the review maps each contact and find that she dug away unrecorded" {
-  expect on_small_site(to_review(:dug_away)).contains("You dug nothing away unrecorded.")
-
-  keys = "xrabrach f {to_review(:dug_away)}"
-  contact = on_small_site(keys)
-  expect contact.contains("A (garden soil) lay directly on D (grey ash) here.")
-  expect contact.count("│· · ::::::· ") == 3
-
-  find = on_small_site("{keys}{down}{down}")
-  expect find.contains("B (clay floor) held a shilling of James I, dated 1605.")
-  expect find.contains("│{"· ".repeat(10)} $· ")
-}
-
-test "the review tells the real history, with its coins" {
-  screen = on_small_site("x{to_review(:real_history)}")
-  expect screen.contains(
-    "1620  C ┴┬ brick floor      A good year pays for a floor of brick. 1610  B --"
-  )
-  expect screen.contains("A coin of 1605")
-}
-
-test "the section shows the layers as they were, a row at a time" {
-  keys = "x{to_review(:section)}"
-  expect on_small_site(keys).contains("│B--------------------$C┬┴┬")
-  expect on_small_site(keys + up.repeat(4)).contains("│A.'.D::⚄::'.")
-  expect on_small_site(keys + up.repeat(20)).contains("Row 1 of 14")
-  expect on_small_site(keys + down.repeat(20)).contains("Row 14 of 14")
-}
-
 test "a pit's edge is a cut" {
   var site = small_site()
   site.begin(Deposit { material: :green_cess, laid: 1650 })
@@ -372,38 +327,6 @@ test "a pit's edge is a cut" {
     == "Along this edge, B (cess pit) fills a hole that was cut into A (garden soil)."
   type_keys(edit state, "ke")
   expect state.message.text == "Along this edge, A (garden soil) is cut into by B (cess pit)."
-}
-
-// The small site's surface over a different past: the brick is older than the clay, the years are
-// later, there's a pit beneath the floors and the finds are elsewhere.
-fn lookalike_site() -> Site {
-  var site = Site.new(Deposit { material: :river_gravel, laid: 1700 })
-  site.begin(Deposit { material: :green_cess, laid: 1705 })
-  site.heap(samples.at(15, 3), :coin(:crown, 1701))
-  var year = 1705
-  for material in [Material.red_brick, :beaten_clay, :wood_ash, :garden_soil] {
-    year += 10
-    site.begin(Deposit { material, laid: year })
-    model = small_site()
-    for square in all_squares {
-      if model.column(square).any(spit => model.deposits[spit.deposit].material == material) {
-        site.heap(square)
-      }
-    }
-  }
-
-  site
-}
-
-const desk_keys = [
-  "h", "j", "k", "l", "e", "f", "b", "d", "rab", "rac", "rbc", "rcb", "rdb", "rbd", "rae", "ubc",
-]
-
-test "nothing that's still buried shows on the screen" (choices: List<u8>) {
-  set_time_limit(180s)
-  keys = "x" + choices.first_items(30).map(choice => desk_keys[choice % desk_keys.size]).join("")
-  var one = small_dig(), other = App.of(1, Dig.new(lookalike_site()))
-  expect screen_of(edit one, keys, (120, 30)) == screen_of(edit other, keys, (120, 30))
 }
 
 const digging_keys = [
@@ -427,15 +350,6 @@ test "every site fits the list of deposits and the section" (number: SiteNumber)
   site = history.invent(number)
   expect site.deposits.size <= plan.rows + 1
   expect site.columns.all(column => column.size <= plan.rows + 2)
-}
-
-test "a diagram that's too wide to share the screen gets the ground's below it" {
-  var state = App.new(1)
-  records = "bcdefghijklm".char_list().map(lower => "ra{lower}").join("")
-  type_keys(edit state, "x" + "xxxxxxxxh".repeat(12) + "xxxxxxxxl".repeat(22) + records)
-  rows = screen_of(edit state, to_review(:diagrams), standard).lines()
-  expect rows.any(row => row.contains("[L] [M]"))
-  expect rows.any(row => row.starts_with("What the ground could show"))
 }
 
 // Site 2 has as many deposits as any site can.
