@@ -56,6 +56,20 @@ pub fn unwrapped(edit state: App, keys: Str, size: (Int, Int) = smallest) -> Tex
   screen_of(edit state, keys, size).replace("\n", " ")
 }
 
+// The page that `keys` open on the shortest screen, as she'd see it by pressing Down
+// to its end. The part that scrolls ends above row `bottom`.
+pub fn scrolled_page(edit state: App, keys: Str, bottom: Size, columns: Int = smallest.0) -> Text {
+  var session = ui.Session.new((columns, smallest.1))
+  var screen = frame_after(edit session, edit state, keys).text()
+  var page = screen.lines()[..bottom].join("\n")
+  loop {
+    next = frame_after(edit session, edit state, down).text()
+    if next == screen { return page }
+    page.add("\n{next.lines()[bottom - 1]}")
+    screen = next
+  }
+}
+
 // A new dig of a numbered site, after these keys.
 pub fn dig_after(number: SiteNumber, keys: Str) -> App {
   var state = App.new(number)

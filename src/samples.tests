@@ -1,7 +1,9 @@
 // Sites that tests can reason about by hand, things for a student to do, and a check of what she
 // lost by doing them.
 import ./app { App }
+import ./chart { Line }
 import ./dig { Dig, Place }
+import ./history
 import ./material { Material }
 import ./order { DepositId, Link }
 import ./site { Deposit, Find, Site }
@@ -68,6 +70,43 @@ pub fn crowded_site() -> Site {
 
   site
 }
+
+// Site 2 has as many deposits as any site can.
+pub const all_letters = "ABCDEFGHIJKLMNO".char_list()
+
+// Site 2, dug down to the gravel so that every deposit has its letter, with every find bagged.
+pub fn with_records(records: [Line]) -> App {
+  var dig = Dig.new(history.invent(2))
+  for square in all_squares {
+    dig.walk_to(square)
+    while dig.scrape() is not :at_bottom { _ = dig.bag_find() }
+  }
+
+  var state = App.of(2, dig)
+  for record in records {
+    state.pick(:record, state.dig.seen.deposit(record.upper), record.lower)
+  }
+
+  expect state.dig.diagram.records.size == records.size
+  state
+}
+
+// Each letter of each word lies over all those of the next.
+pub fn tiers(text: Str) -> List<Line> {
+  rows = text.words().map(word => word.char_list())
+  var lines = List<Line>()
+  for i in 1..rows.size {
+    for upper in rows[i - 1] { lines.append(rows[i].map(lower => Line { upper, lower })) }
+  }
+
+  lines
+}
+
+// What a student might type in one go as she digs.
+pub const digging_keys = [
+  "x", "xy", " ", "fb", "e", "hhh", "jj", "kk", "lll", "rab", "rcd", "rdc", "reb", "uab", "d",
+  "?\r",
+]
 
 pub type Action = scrape(Square) | strip(Square) | bag | trample | record(u8, u8) | erase(u8)
 pub type Actions = List<Action> where it.size <= 40

@@ -6,11 +6,14 @@ import ./dig { Dig }
 import ./history { SiteNumber }
 import ./keyboard {
   ReviewPage, down, escape, frame_after, left, on_small_site, plain_keys, right, screen_of,
-  small_dig, smallest, standard, to_review, type_keys, unwrapped, up,
+  scrolled_page, small_dig, smallest, standard, to_review, type_keys, unwrapped, up,
 }
 import ./material { Material }
-import ./reader { read_back }
-import ./samples { small_site }
+import ./reader {
+  diagram_under, expect_every_date, expect_whole_message, grounds_title, her_title, notebook_title,
+  told_after,
+}
+import ./samples { all_letters, digging_keys, small_site, tiers, with_records }
 import ./site { Deposit, Site }
 import ./square { Square, all_squares }
 
@@ -132,13 +135,6 @@ test "following an edge says how the deposits lie" {
   expect on_small_site("xhhhhhhhhke")
     .contains("B (clay floor) dips and runs on beneath D (grey ash)")
   expect on_small_site("xhhhhhhhhkkkee").contains("D (grey ash) thins out and peels away from B")
-}
-
-// What she's told after these keys, on a new dig at the smallest screen.
-fn told_after(number: SiteNumber, keys: Str) -> Text {
-  var state = App.new(number)
-  expect_whole_message(edit state, keys, min_columns)
-  state.message.text
 }
 
 // The question that's open after these keys, as it reads on the smallest screen.
@@ -329,11 +325,6 @@ test "a pit's edge is a cut" {
   expect state.message.text == "Along this edge, A (garden soil) is cut into by B (cess pit)."
 }
 
-const digging_keys = [
-  "x", "xy", " ", "fb", "e", "hhh", "jj", "kk", "lll", "rab", "rcd", "rdc", "reb", "uab", "d",
-  "?\r",
-]
-
 test "any dig can be played to the end of its review" (number: SiteNumber, choices: List<u8>) {
   set_time_limit(180s)
   var state = App.new(number)
@@ -352,26 +343,6 @@ test "every site fits the list of deposits and the section" (number: SiteNumber)
   expect site.columns.all(column => column.size <= plan.rows + 2)
 }
 
-// Site 2 has as many deposits as any site can.
-const all_letters = "ABCDEFGHIJKLMNO".char_list()
-
-// Site 2, dug down to the gravel so that every deposit has its letter, with every find bagged.
-fn with_records(records: [Line]) -> App {
-  var dig = Dig.new(history.invent(2))
-  for square in all_squares {
-    dig.walk_to(square)
-    while dig.scrape() is not :at_bottom { _ = dig.bag_find() }
-  }
-
-  var state = App.of(2, dig)
-  for record in records {
-    state.pick(:record, state.dig.seen.deposit(record.upper), record.lower)
-  }
-
-  expect state.dig.diagram.records.size == records.size
-  state
-}
-
 // The lines that a diagram should have: those that are the only way between their ends.
 fn without_shortcuts(lines: [Line]) -> Set<Line> {
   Set.of(lines.filter(line => {
@@ -383,43 +354,11 @@ fn without_shortcuts(lines: [Line]) -> Set<Line> {
   }))
 }
 
-const notebook_title = " Sequence diagram"
-const her_title = "Your diagram"
-const grounds_title = "What the ground could show"
-
-// Reads the diagram that's drawn under `title`. It reaches to the side of its panel or the next
-// title, and down to the first words.
-fn diagram_under(screen: Str, title: Str) -> Set<Line> {
-  rows = screen.lines()
-  top = rows.find_where(row => row.contains(title)) else panic("the screen has no {title}")
-  (before, some(after)) = rows[top].cut_text(title) else panic("it's in this row")
-  start = before.char_count()
-  (gap, neighbor) = after.replace(grounds_title, "╮").cut_text("╮")
-  stop = if neighbor is none { 200 } else { start + title.size + gap.char_count() }
-  below = rows[top + 1..].map(
-    row => row.pad_end(200).char_list()[start..stop].map(char => "{char}").join("")
-  )
-  end = below.find_where(row => row.bytes.any(byte => byte is 'a'..='z')) else below.size
-  Set.of(read_back(below[..end]))
-}
-
 fn expect_both_diagrams(state: App, screen: Str, records: [Line]) {
   contacts = state.dig.site.contacts()
     .map(link => Line { upper: state.letter(link.upper), lower: state.letter(link.lower) })
   expect diagram_under(screen, her_title) == without_shortcuts(records)
   expect diagram_under(screen, grounds_title) == without_shortcuts(contacts)
-}
-
-// The page has the heading, and a whole row for each deposit, with its year if it has one.
-fn expect_every_date(state: App, page: Str) {
-  expect page.contains("Not before")
-  rows = page.lines().map(row => row.pad_end(row.char_count() + 30))
-  for deposit in state.dig.seen.deposits {
-    material = state.dig.material(deposit)
-    year = state.dig.earliest_year(deposit).map(earliest => "{earliest}") else "    "
-    entry = "{state.letter(deposit)} {material.texture} {material.title.pad_end(21)}{year}"
-    expect rows.any(row => row.contains(entry))
-  }
 }
 
 test "each diagram on the screen reads back as its order, with 15 deposits" (seed: u32) {
@@ -451,31 +390,6 @@ test "each diagram on the screen reads back as its order, with 15 deposits" (see
   expect_every_date(state, in_notebook)
   in_review = screen_of(edit state, to_review(:diagrams), (rng.between(80, 100), 120))
   expect_both_diagrams(state, in_review, records)
-}
-
-// The page that `keys` open on the shortest screen, as she'd see it by pressing Down
-// to its end. The part that scrolls ends above row `bottom`.
-fn scrolled_page(edit state: App, keys: Str, bottom: Size, columns: Int = 80) -> Text {
-  var session = ui.Session.new((columns, 22))
-  var screen = frame_after(edit session, edit state, keys).text()
-  var page = screen.lines()[..bottom].join("\n")
-  loop {
-    next = frame_after(edit session, edit state, down).text()
-    if next == screen { return page }
-    page.add("\n{next.lines()[bottom - 1]}")
-    screen = next
-  }
-}
-
-// Each letter of each word lies over all those of the next.
-fn tiers(text: Str) -> List<Line> {
-  rows = text.words().map(word => word.char_list())
-  var lines = List<Line>()
-  for i in 1..rows.size {
-    for upper in rows[i - 1] { lines.append(rows[i].map(lower => Line { upper, lower })) }
-  }
-
-  lines
 }
 
 test "the tallest, widest and busiest diagrams can be read whole on the smallest screen" {
@@ -570,17 +484,6 @@ test "beside the trench, her diagram is shown whole or not at all" {
   narrower = screen_of(edit state, "", (121, 22))
   expect narrower.contains("Press d") and not narrower.contains("[A]")
   expect narrower.contains("A lies over B, C")
-}
-
-// Types the keys on a screen with the fewest rows, and reads the message back.
-fn expect_whole_message(edit state: App, keys: Str, columns: Int) {
-  screen = screen_of(edit state, keys, (columns, min_rows))
-
-  // Beside the trench, the rest of a row is the diagram's panel.
-  width = if state.page is :trench { min_columns } else { columns }
-  rows =
-    screen.lines().map(row => row.char_list().first_items(width).map(char => "{char}").join(""))
-  expect rows.map(row => row.trim()).join(" ").contains(state.message.text)
 }
 
 test "whatever she's told as she digs through a find is shown whole" (number: SiteNumber) {
