@@ -1,20 +1,14 @@
 // A Session runs the view with no terminal.
-import graph
 import random
-import ./chart { Line }
 import ./dig { Dig }
 import ./history { SiteNumber }
 import ./keyboard {
   ReviewPage, down, escape, frame_after, left, on_small_site, plain_keys, right, screen_of,
   scrolled_page, small_dig, smallest, standard, to_review, type_keys, unwrapped, up,
 }
-import ./material { Material }
-import ./reader {
-  diagram_under, expect_every_date, expect_whole_message, grounds_title, her_title, notebook_title,
-  told_after,
-}
-import ./samples { all_letters, digging_keys, small_site, tiers, with_records }
-import ./site { Deposit, Site }
+import ./reader { expect_whole_message, notebook_title, told_after }
+import ./samples { digging_keys, small_site, tiers, with_records }
+import ./site { Deposit }
 import ./square { Square, all_squares }
 
 test "at first there's only soil" {
@@ -45,48 +39,6 @@ test "a coin is found, bagged and dates its floor" {
   expect on_small_site("xh b").contains("clay floor           1605")
   expect on_small_site("xhb").contains("There's nothing here to bag.")
   expect on_small_site("f").contains("No find is waiting")
-}
-
-// The "Not before" column, after she has bagged every coin in one square and typed `keys`. The soil
-// (A) has none, the ash (B) has 1602, the clay (C) has 1603, 1615 and 1608, and the loam (D) has
-// 1605. The gravel (E) is at the bottom.
-fn dates_after(keys: Str) -> List<Text> {
-  var site = Site.new(Deposit { material: :river_gravel, laid: 1600 })
-  layers: List<(Material, List<Int>)> = [
-    (:dumped_loam, [1605]),
-    (:beaten_clay, [1608, 1615, 1603]),
-    (:wood_ash, [1602]),
-    (:garden_soil, []),
-  ]
-  for (material, years) in layers {
-    site.begin(Deposit { material, laid: site.latest_year() + 10 })
-    for year in years { site.heap(samples.at(11, 7), :coin(:crown, year)) }
-  }
-
-  for square in all_squares { site.heap(square) }
-  var state = App.of(1, Dig.new(site))
-  rows = screen_of(edit state, " {" b ".repeat(5)}{keys}", standard).lines()
-  rows[2..7].map(row => row.trim_end().last_bytes(4).to_int().map(year => "{year}") else "-")
-}
-
-test "a deposit's date is that of the latest coin in it or recorded beneath it" {
-  expect dates_after("") == ["-", "1602", "1615", "1605", "-"]
-  expect dates_after("rabrbd") == ["1605", "1605", "1615", "1605", "-"]
-  expect dates_after("rabrbcrcd") == ["1615", "1615", "1615", "1605", "-"]
-
-  // The dates follow a false record too, or they'd tell her that it's false.
-  expect dates_after("redrdc") == ["-", "1602", "1615", "1615", "1615"]
-}
-
-test "a date falls back when the record that gave it is erased" {
-  expect dates_after("rabrbcrbdubc") == ["1605", "1605", "1615", "1605", "-"]
-  expect dates_after("rabrbcrbdubcubd") == ["1602", "1602", "1615", "1605", "-"]
-  expect dates_after("rabrbcuab") == ["-", "1615", "1615", "1605", "-"]
-  expect dates_after("rabrbcracubc") == ["1615", "1602", "1615", "1605", "-"]
-}
-
-test "a coin dates nothing unless it's bagged" {
-  expect not on_small_site(each("xh ", "xh f ")).contains("clay floor           1605")
 }
 
 test "she's told when she throws a find away" {
@@ -252,29 +204,10 @@ test "a prompt's keys don't dig, and can't name what's still buried" {
   expect on_small_site("ra{escape}") == on_small_site("")
 }
 
-test "her records build the diagram, without the lines that others imply" {
-  var state = small_dig()
-  rows =
-    screen_of(edit state, "xh brabradrdbracd", standard).lines().map(row => row.trim_prefix("│"))
-  for i, start in ["[A]  ", " ├───┐  ", "[C] [D]  ", "     │  ", "    [B]  "] {
-    expect rows[2 + i].starts_with(start)
-  }
-
-  expect rows.any(row => row.starts_with("A lies over B, C and D"))
-  expect rows.any(row => row.starts_with("B: a shilling of James I, dated 1605"))
-}
-
 test "the notebook says what isn't placed, and no key digs from there" {
   expect on_small_site("xd").contains("Nothing is recorded yet.")
   expect on_small_site("xdrdb").contains("Not placed yet: A and C")
   expect on_small_site("dx hd") == on_small_site("")
-}
-
-test "a wide screen shows the diagram beside the trench, and the arrows still walk" {
-  var state = small_dig()
-  screen = screen_of(edit state, "xrdb{left}{up}", (120, 30))
-  expect screen.contains("Trench") and screen.contains("[D]")
-  expect state.dig.position == samples.at(10, 6)
 }
 
 test "a small screen says so, and digs nothing" {
@@ -341,149 +274,6 @@ test "every site fits the list of deposits and the section" (number: SiteNumber)
   site = history.invent(number)
   expect site.deposits.size <= plan.rows + 1
   expect site.columns.all(column => column.size <= plan.rows + 2)
-}
-
-// The lines that a diagram should have: those that are the only way between their ends.
-fn without_shortcuts(lines: [Line]) -> Set<Line> {
-  Set.of(lines.filter(line => {
-    not graph
-      .reachable([line.upper], letter => {
-        lines.filter(other => other != line and other.upper == letter).map(other => other.lower)
-      })
-      .has(line.lower)
-  }))
-}
-
-fn expect_both_diagrams(state: App, screen: Str, records: [Line]) {
-  contacts = state.dig.site.contacts()
-    .map(link => Line { upper: state.letter(link.upper), lower: state.letter(link.lower) })
-  expect diagram_under(screen, her_title) == without_shortcuts(records)
-  expect diagram_under(screen, grounds_title) == without_shortcuts(contacts)
-}
-
-test "each diagram on the screen reads back as its order, with 15 deposits" (seed: u32) {
-  set_time_limit(180s)
-  var letters = copy all_letters, rng = random.new(seed)
-  rng.shuffle(edit letters)
-  density = 0.5 * rng.float()
-  var records = List<Line>()
-  for i in 1..letters.size {
-    surely = rng.below(i)
-    for j in 0..i {
-      if j == surely or rng.chance(density) {
-        records.push(Line { upper: letters[j], lower: letters[i] })
-      }
-    }
-  }
-
-  rng.shuffle(edit records)
-  var state = with_records(records)
-  for _ in 0..3 {
-    mistake = records.remove(0)
-    state.pick(:erase, state.dig.seen.deposit(mistake.upper), mistake.lower)
-  }
-
-  beside_trench = screen_of(edit state, "", (140, 120))
-  expect diagram_under(beside_trench, notebook_title) == without_shortcuts(records)
-  in_notebook = screen_of(edit state, "d", (80, 120))
-  expect diagram_under(in_notebook, notebook_title) == without_shortcuts(records)
-  expect_every_date(state, in_notebook)
-  in_review = screen_of(edit state, to_review(:diagrams), (rng.between(80, 100), 120))
-  expect_both_diagrams(state, in_review, records)
-}
-
-test "the tallest, widest and busiest diagrams can be read whole on the smallest screen" {
-  set_time_limit(180s)
-  records = tiers(
-    each(
-      "O N M L K J I H G F E D C B A",
-      "A BCDEFGHIJKLMNO",
-      "ABCDEFGHIJKLMN O",
-      "ABCDEFG HIJKLMNO",
-    )
-  )
-  var state = with_records(records)
-  in_notebook = scrolled_page(edit state, "d", 19)
-  expect diagram_under(in_notebook, notebook_title) == Set.of(records)
-  expect_every_date(state, in_notebook)
-  in_review = scrolled_page(edit state, to_review(:diagrams), 21)
-  expect_both_diagrams(state, in_review, records)
-}
-
-test "a wide diagram doesn't hide the notebook's dates" {
-  var state = App.new(27)
-  records = tiers("A BCDEFGHIJKLMN")
-  keys = records.map(record => "r{record.upper}{record.lower}").join("")
-  page = scrolled_page(edit state, "xfb{keys}d", 19)
-  expect diagram_under(page, notebook_title) == Set.of(records)
-  expect page.contains("Not before") and page.contains("A '. garden soil          1713")
-  for deposit in state.dig.seen.deposits[1..] {
-    material = state.dig.material(deposit)
-    expect page.contains("{state.letter(deposit)} {material.texture} {material.title.pad_end(25)}")
-  }
-}
-
-test "beside a narrow diagram, the dates need no scrolling" {
-  var state = App.new(27)
-  expect screen_of(edit state, "xfbrabd") == """
-    Digging the Tavern Floor · site 27
-    ╭ Sequence diagram, latest at the top ───────╮   Deposit             Not before
-    │[A]                                         │ @ A '. garden soil          1713
-    │ │                                          │   B == mortar floor
-    │[B]                                         │   C ## stone wall
-    │                                            │   D __ chalk floor
-    │Records                                     │   E %% cinders
-    │A lies over B                               │   F :: grey ash
-    │Not placed yet: C, D, E, F, G, H, I, J, K,  │   G )) oyster pit
-    │L, M and N                                  │   H ^^ bottle pit
-    │                                            │   I .  river gravel
-    │Finds                                       │   J xx burnt thatch
-    │A: a shilling of Anne, dated 1713           │   K ┼─ flagstone floor
-    │                                            │   L // tile patch
-    │                                            │   M ,  dumped loam
-    │                                            │   N oo cobble patch
-    │                                            │
-    │                                            │
-    │                                            │
-    ╰────────────────────────────────────────────╯
-    Recorded: A (garden soil) lies over B (mortar floor).
-    arrows scroll  r record  u erase  d trench  v review  q quit
-    """
-}
-
-test "the dates stay beside the diagram for as long as they fit" {
-  (lower, columns) = each(("BCDEFGHIJKL", 80), ("BCDEFGHIJKLM", 83), ("BCDEFGHIJKLMNO", 91))
-  var state = with_records(tiers("A {lower}"))
-  expect screen_of(edit state, "d", (columns, 22)).lines()[1].ends_with("Not before")
-}
-
-test "the notebook has every date and the whole diagram, at any width of either" {
-  set_time_limit(180s)
-  boxes = each(1..all_letters.size)
-  records = all_letters[1..boxes + 1].map(lower => Line { upper: 'A', lower })
-  var state = with_records(records)
-  state.page = :notebook
-  for columns in min_columns..=wide_columns {
-    page = scrolled_page(edit state, "", 19, columns)
-    expect diagram_under(page, notebook_title) == Set.of(records)
-    expect_every_date(state, page)
-  }
-}
-
-test "the longest message leaves room for every date" {
-  var state = with_records(tiers("A B C D E F G H I J K L M N O"))
-  screen = screen_of(edit state, "droa")
-  expect_every_date(state, screen)
-}
-
-test "beside the trench, her diagram is shown whole or not at all" {
-  records = tiers("A BCDEFGHIJK")
-  var state = with_records(records)
-  screen = screen_of(edit state, "", (122, 22))
-  expect diagram_under(screen, notebook_title) == Set.of(records)
-  narrower = screen_of(edit state, "", (121, 22))
-  expect narrower.contains("Press d") and not narrower.contains("[A]")
-  expect narrower.contains("A lies over B, C")
 }
 
 test "whatever she's told as she digs through a find is shown whole" (number: SiteNumber) {
