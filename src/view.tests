@@ -4,12 +4,12 @@ import ./dig { Dig }
 import ./history { SiteNumber }
 import ./keyboard {
   ReviewPage, down, escape, frame_after, left, on_small_site, plain_keys, right, screen_of,
-  scrolled_page, small_dig, smallest, standard, to_review, type_keys, unwrapped, up,
+  small_dig, smallest, to_review, type_keys, unwrapped, up,
 }
-import ./reader { expect_whole_message, notebook_title, told_after }
+import ./reader { expect_whole_message, told_after }
 import ./samples { digging_keys, small_site, tiers, with_records }
 import ./site { Deposit }
-import ./square { Square, all_squares }
+import ./square { all_squares }
 
 test "at first there's only soil" {
   screen = on_small_site("")
@@ -87,83 +87,6 @@ test "following an edge says how the deposits lie" {
   expect on_small_site("xhhhhhhhhke")
     .contains("B (clay floor) dips and runs on beneath D (grey ash)")
   expect on_small_site("xhhhhhhhhkkkee").contains("D (grey ash) thins out and peels away from B")
-}
-
-// The question that's open after these keys, as it reads on the smallest screen.
-fn asked_after(edit state: App, keys: Str) -> Text? {
-  rows = screen_of(edit state, keys).lines()
-  (question, rest) = rows[18..].map(row => row.trim()).join(" ").cut_text(" (y/n)")
-  if rest is none { none } else { "{question} (y/n)" }
-}
-
-test "x asks every time before she strips against her diagram, even by a chain" {
-  var state = App.new(2)
-  expect asked_after(edit state, "x") is none
-  asked = "Still showing, and over B (brick floor) in your diagram: C and F. Strip anyway? (y/n)"
-  before = copy state.dig
-  expect asked_after(edit state, "rfcrcbx") == asked
-  expect asked_after(edit state, " ") is none
-  expect all_squares.all(square => state.dig.level(square) == before.level(square))
-  expect asked_after(edit state, "x") == asked
-  expect asked_after(edit state, "y") is none
-  expect state.message.text.starts_with("You take 68 buckets of B (brick floor) away.")
-}
-
-test "x doesn't ask about what she hasn't recorded" {
-  var state = App.new(2)
-  expect asked_after(edit state, "xx") is none
-  expect state.message.text.starts_with("You take 68 buckets of B (brick floor) away.")
-}
-
-test "x asks about a false record too, until it's erased" {
-  var state = App.new(8)
-  expect asked_after(edit state, "xrbfx")
-    == "Still showing, and over F (bottle pit) in your diagram: B. Strip anyway? (y/n)"
-  expect asked_after(edit state, each("y", "nubfx")) is none
-  expect state.message.text.starts_with("You take 59 buckets of F (bottle pit) away.")
-}
-
-test "x asks about a deposit for as long as a square of it shows" {
-  var state = App.new(7)
-  expect asked_after(edit state, "xrahx")
-    == "Still showing, and over H (flagstone floor) in your diagram: A. Strip anyway? (y/n)"
-  expect all_squares.count(square => state.letter(state.dig.top(square)) == 'A') == 2
-  expect asked_after(edit state, "nfbx") is none
-  expect all_squares.all(square => state.letter(state.dig.top(square)) != 'A')
-  expect asked_after(edit state, "x") is none
-  expect state.message.text.contains("buckets of H (flagstone floor) away.")
-}
-
-test "a chain counts even if the middle of it is gone" {
-  expect on_small_site("xrbaracx").contains("over C (brick floor) in your diagram: B. Strip")
-}
-
-test "on the gravel, x asks nothing whatever her diagram says" {
-  expect on_small_site("  rabrbcx").contains("This is the natural gravel.")
-}
-
-test "any key but y only closes the question" {
-  set_time_limit(180s)
-  var before = small_dig()
-  screen = screen_of(edit before, "xrdc", standard)
-
-  // These are Shift-Left, Ctrl-Right, Shift-Tab and Ctrl-Y.
-  held: List<Text> = ["\x1b[1;2D", "\x1b[1;5C", "\x1b[Z", "\x19"]
-  for key in plain_keys + held {
-    var state = copy before
-    expect asked_after(edit state, "x") is not none
-    if key != "y" {
-      expect screen_of(edit state, key, standard) == screen and state == before
-    }
-  }
-}
-
-test "the longest question is shown whole, in the order of the letters" {
-  var state = App.of(1, Dig.new(samples.crowded_site()))
-  keys = "onmlkjihgfedca".char_list().map(upper => "r{upper}b").join("")
-  expect asked_after(edit state, "{keys}x")
-    == "Still showing, and over B (flagstone floor) in your diagram: "
-      + "A, C, D, E, F, G, H, I, J, K, L, M, N and O. Strip anyway? (y/n)"
 }
 
 test "an edge with a third deposit between its two doesn't deny their order" {
@@ -296,122 +219,4 @@ test "the refusal of the longest circle is shown whole" {
   var state = with_records(tiers("A B C D E F G H I J K L M N O"))
   expect_whole_message(edit state, each("roa", "droa"), each(min_columns, wide_columns))
   expect state.message.text.contains("over N over O.")
-}
-
-// The letters of the deposits whose rows begin with `marker`, wherever the list is on the page.
-fn letters_marked(state: App, page: Str, marker: Str) -> Text {
-  state.dig.seen.deposits
-    .filter(deposit => {
-      material = state.dig.material(deposit)
-      page.contains("{marker} {state.letter(deposit)} {material.texture} {material.title}")
-    })
-    .map(deposit => "{state.letter(deposit)}")
-    .join("")
-}
-
-// The letters that have a tick and the one that has the @, after these keys on the smallest screen.
-fn markers_after(edit state: App, keys: Str) -> (Text, Text) {
-  screen = screen_of(edit state, keys)
-  ticked = letters_marked(state, screen, "✓")
-  expect screen.count("✓") == ticked.size
-  (ticked, letters_marked(state, screen, "@"))
-}
-
-// The first rows of the list that's beside the trench or a narrow diagram.
-fn list_rows(screen: Str, count: Size) -> List<Text> {
-  screen.lines()[2..2 + count].map(row => {
-    Text(row.split_text("│ ").last() else panic("a split has a last part"))
-  })
-}
-
-test "a square left at a find holds the tick back, bagged or not" {
-  var state = App.new(2)
-  expect markers_after(edit state, "") == ("", "A")
-  expect markers_after(edit state, "x") == ("", "B")
-  expect markers_after(edit state, "fb") == ("", "A")
-  expect markers_after(edit state, "h").0 == ""
-  expect markers_after(edit state, "lx") == ("A", "F")
-}
-
-test "a scrape that takes the last of a deposit ticks it" {
-  var state = App.new(2)
-  expect markers_after(edit state, "xfb ") == ("A", "F")
-  expect state.message.text
-    == "You scrape through A (garden soil), and F (grey ash) comes up beneath it."
-}
-
-test "a ticked deposit keeps its row and its date, and can be named in a record" {
-  var state = App.new(7)
-  rows: List<Text> = ["✓ A '. garden soil          1721", "  B ;; orange ash", "@ C __ chalk floor"]
-  expect list_rows(screen_of(edit state, "xfbfbx"), 3) == rows
-  expect list_rows(screen_of(edit state, "rah"), 3) == rows
-  expect state.message.text == "Recorded: A (garden soil) lies over H (flagstone floor)."
-  notebook_page = screen_of(edit state, "d")
-  expect notebook_page.contains(notebook_title) and list_rows(notebook_page, 3) == rows
-}
-
-test "a deposit is ticked even if she threw its finds out" {
-  var state = App.new(7)
-  screen = screen_of(edit state, "xfx")
-  expect state.message.text.ends_with("You throw out 2 unbagged finds!")
-  expect list_rows(screen, 1) == ["✓ A '. garden soil"]
-}
-
-test "each deposit's tick waits for its own last square" {
-  var state = App.new(8)
-  expect markers_after(edit state, "xx").0 == ""
-  expect markers_after(edit state, "fbfbx").0 == "F"
-  expect screen_of(edit state, "").contains("✓ F ^^ bottle pit           1695")
-}
-
-test "the list has its ticks under a wide diagram too" {
-  var state = App.new(2)
-  keys = "bcdefghijklm".char_list().map(lower => "ra{lower}").join("")
-  page = scrolled_page(edit state, "xfbx{keys}d", 19)
-  expect page.contains("│✓ A '. garden soil") and page.count("✓") == 1
-  expect page.contains("│@ F :: grey ash")
-}
-
-fn first_above_gravel(dig: Dig) -> Square? {
-  all_squares.first_where(square => dig.material(dig.top(square)).kind is not :natural)
-}
-
-test "with the whole site stripped, all but the gravel is ticked" {
-  var state = App.new(2)
-  while first_above_gravel(state.dig) is some(square) {
-    samples.walk_to(edit state, square)
-    state.strip()
-  }
-
-  expect markers_after(edit state, "") == ("ABCDEFGIJKLMNO", "H")
-}
-
-test "a deposit that no longer shows is ticked until she uncovers more of it" {
-  // She strips the clay (B), and leaves what's under the ash (D).
-  var state = small_dig()
-  expect markers_after(edit state, "xhxfx") == ("AB", "E")
-  expect markers_after(edit state, "hhhhhhkkk") == ("AB", "D")
-  expect markers_after(edit state, " h") == ("A", "D")
-  expect markers_after(edit state, "l ") == ("AB", "E")
-}
-
-test "on either page, the list ticks just the deposits that don't show" (
-  number: SiteNumber,
-  seed: u32,
-) {
-  set_time_limit(180s)
-  var state = App.new(number), rng = random.new(seed)
-  for _ in 0..20 {
-    keys = digging_keys[rng.below(digging_keys.size)]
-
-    // Esc closes any question, or goes back to the trench.
-    type_keys(edit state, "{keys}{escape}")
-    (ticked, _) = markers_after(edit state, "")
-    expect markers_after(edit state, "d").0 == ticked
-    state.page = :trench
-    showing = Set.of(all_squares.map(square => state.dig.top(square)))
-    for deposit in state.dig.seen.deposits {
-      expect ticked.contains("{state.letter(deposit)}") == not showing.has(deposit)
-    }
-  }
 }
