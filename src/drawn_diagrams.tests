@@ -1,9 +1,14 @@
 // Her diagram as it's drawn beside the trench, in the notebook and in the review.
 import graph
 import random
+import extra/term_ui as ui
+import extra/tui { Frame }
 import ./app { App }
 import ./chart { Line }
-import ./keyboard { left, screen_of, scrolled_page, small_dig, standard, to_review, up }
+import ./keyboard {
+  frame_after, left, page_down, page_up, screen_of, scrolled_page, small_dig, standard, to_review,
+  up,
+}
 import ./reader { diagram_under, expect_every_date, grounds_title, her_title, notebook_title }
 import ./samples { all_letters, tiers, with_records }
 
@@ -24,6 +29,23 @@ test "a wide screen shows the diagram beside the trench, and the arrows still wa
   screen = screen_of(edit state, "xrdb{left}{up}", (120, 30))
   expect screen.contains("Trench") and screen.contains("[D]")
   expect state.dig.position == samples.at(10, 6)
+}
+
+// The letters of the boxes that are on the screen.
+fn boxes(frame: Frame) -> Text {
+  screen = frame.text()
+  all_letters.filter(letter => screen.contains("[{letter}]")).map(letter => "{letter}").join("")
+}
+
+test "beside the trench, Page Down and Page Up scroll her diagram, and she doesn't move" {
+  var state = App.new(2), session = ui.Session.new((120, 22))
+  start = state.dig.position
+  chain = tiers("A B C D E F G H I J K L M").map(line => "r{line.upper}{line.lower}").join("")
+  expect boxes(frame_after(edit session, edit state, "x{chain}")) == "ABCDEFGHIJ"
+  scrolled = frame_after(edit session, edit state, page_down)
+  expect boxes(scrolled) == "JKLM" and scrolled.text().contains("A lies over B")
+  expect state.dig.position == start
+  expect boxes(frame_after(edit session, edit state, page_up)) == "ABCDEFGHIJ"
 }
 
 test "beside the trench, her diagram is shown whole or not at all" {

@@ -8,7 +8,7 @@ import ./samples { Actions, at, die, shilling, small_site }
 import ./site { Deposit }
 import ./square { all_squares }
 
-// On site 18, the seventh Space uncovers a shilling.
+// On site 18, the sixth Space uncovers a shilling.
 const eight_spaces = " ".repeat(8)
 
 test "a held Space stops at the find that it uncovers" {

@@ -1,5 +1,5 @@
 import ./app { App }
-import ./keyboard { escape, on_small_site, screen_of }
+import ./keyboard { enter, escape, on_small_site, screen_of }
 
 // The words of the help that fit on the smallest screen, with one space between each two.
 fn help_page() -> Text {
@@ -10,6 +10,13 @@ fn help_page() -> Text {
 test "the help fits on the screen, and digs nothing" {
   expect help_page().contains("you won't be marked on it.")
   expect on_small_site("?x {escape}") == on_small_site("")
+}
+
+test "q, Enter or ? goes from the help to the trench, even if she came from the notebook" {
+  var state = App.new(2)
+  trench = screen_of(edit state, "")
+  expect screen_of(edit state, "d?").contains("back to the trench")
+  expect screen_of(edit state, each("q", enter, "?")) == trench and state.prompt is none
 }
 
 test "the help says what an edge can't show" {

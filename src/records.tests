@@ -1,11 +1,19 @@
 // Making a record by r, and erasing one by u.
-import ./keyboard { escape, on_small_site }
+import ./app { App }
+import ./keyboard { escape, on_small_site, screen_of }
 
 test "a record takes two letters" {
   expect on_small_site("xr").contains("Record: _ lies over")
   expect on_small_site("xrd").contains("Record: D (grey ash) lies over _")
   expect on_small_site("xrdB").contains("Recorded: D (grey ash) lies over B (clay floor).")
   expect on_small_site("xradrdbrab").contains("already had that order")
+}
+
+test "erasing a record takes its two letters" {
+  var state = App.new(2)
+  expect screen_of(edit state, "xrabua").contains("\nErase the record: A (garden soil) lies over _")
+  expect screen_of(edit state, "b").contains("\nErased the record that A lies over B.\n")
+  expect screen_of(edit state, "d").contains("Nothing is recorded yet.")
 }
 
 test "a circle is refused until a record in it is erased" {

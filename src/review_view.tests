@@ -241,6 +241,22 @@ test "she can step through every loss on the smallest screen, and see just where
   }
 }
 
+// The rows of the list in Dug away, which is to the right of the plan.
+fn listed_losses(screen: Str) -> List<Text> {
+  screen.lines()[2..plan.rows + 4]
+    .map(row => row.char_list()[plan.columns + 2..].map(char => "{char}").join(""))
+    .map(row => Text(row.trim()))
+    .filter(row => not row.is_empty())
+}
+
+test "the list in Dug away ends with a row for each find that she threw out" {
+  var with_die = App.new(2), with_coins = App.new(7)
+  keys = "xfx{to_review(:dug_away)}"
+  expect listed_losses(screen_of(edit with_die, keys)).last() == "Die in A (garden soil)"
+  expect listed_losses(screen_of(edit with_coins, keys)).last_items(2)
+    == ["Coin in A (garden soil)", "Coin in A (garden soil)"]
+}
+
 // The Digging page with one entry chosen. `trench` has the two cells of each square.
 data Reading { entry: Text, trench: List<Text>, sentence: Text }
 
@@ -431,6 +447,13 @@ test "the review tells the real history, with its coins" {
     "1620  C ┴┬ brick floor      A good year pays for a floor of brick. 1610  B --"
   )
   expect screen.contains("A coin of 1605")
+}
+
+test "a deposit's coins share the row under it in the real history" {
+  var state = App.new(2)
+  rows = screen_of(edit state, "xfx{to_review(:real_history)}").lines()
+  pit = rows.find_where(row => row.contains("G ^^ bottle pit")) else panic("site 2 has one")
+  expect rows[pit + 1].contains("  Coins of 1689 and 1690  ")
 }
 
 test "the section shows the layers as they were, a row at a time" {

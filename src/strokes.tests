@@ -41,6 +41,23 @@ test "a coin is found, bagged and dates its floor" {
   expect on_small_site("f").contains("No find is waiting")
 }
 
+test "she kneels by a find, and is told what it is as she bags it" {
+  expect told_after(2, "xf") == "You kneel by the find. Bag it with b."
+  expect told_after(2, "xfb")
+    == "Bagged from A (garden soil): a loaded bone die. It always rolls a six."
+  expect told_after(6, "xfb") == "Bagged from A (garden soil): an ivory die."
+}
+
+test "she scrapes down through a thick deposit to a coin, which dates the wall" {
+  expect told_after(18, " ")
+    == "You scrape off some of A (garden soil), and there's more of it below."
+  six_spaces = " ".repeat(6)
+  expect told_after(18, six_spaces)
+    == "Your trowel clicks on a shilling of Charles I, dated 1630. Bag it with b before you go on."
+  expect told_after(18, "{six_spaces}b")
+    == "Bagged from C (stone wall): a shilling of Charles I, dated 1630. So C formed in 1630 or later."
+}
+
 test "she's told when she throws a find away" {
   expect on_small_site("xh f ").contains("spoil heap")
   expect on_small_site("xhxfx").contains("You throw out 1 unbagged find!")
