@@ -1,4 +1,6 @@
 // A student's session: what each command does to the dig, and what she's told about it.
+part strokes
+
 import ./dig { Dig }
 import ./edge { Reading, Stretch }
 import ./history { SiteNumber }
@@ -55,7 +57,7 @@ pub type App {
     @before_strips.size >= (old @before_strips).size
       and identical(@before_strips[..(old @before_strips).size], old @before_strips)
   }
-  claim every method except [strip, ask_or_strip] { identical(@before_strips, old @before_strips) }
+  claim every method except [stroke, strip] { identical(@before_strips, old @before_strips) }
 
 const welcome = "A tavern lies under this garden. Press ? to learn the job, or x to strip the soil."
 
@@ -80,147 +82,6 @@ pub fn App.walk(edit self, direction: Direction) {
 
   @stretch = none
   @dig.walk(direction)
-}
-
-// Whether no stroke can touch this square before she presses some other key. Her trowel is stopped,
-// or she's on the gravel, or the square shows a later deposit than any that's left where she
-// stands.
-spec fn App.is_out_of_reach(self, square: Square) -> Bool {
-  @under_trowel is not none
-    or @dig.level(@dig.position) == 0
-    or @dig.top(square) > @dig.top(@dig.position)
-}
-
-// Whether each find that's been uncovered since `before` is out of reach, and each square that was
-// out of reach is untouched and still so. Then no run of strokes loses a find that it uncovered.
-spec fn App.has_kept_finds_safe(self, before: App) -> Bool {
-  every square: Square {
-    (if @dig.has_uncovered_find(before.dig, square) { @is_out_of_reach(square) })
-      and if before.is_out_of_reach(square) {
-        @is_out_of_reach(square) and @dig.level(square) == before.dig.level(square)
-      }
-  }
-}
-
-// Whether her trowel is stopped just if a find has been uncovered underfoot since `before`.
-spec fn App.has_stopped_at_new_find(self, before: App) -> Bool {
-  @under_trowel
-    == if @dig.has_uncovered_find(before.dig, @dig.position) {
-      @dig.showing_find(@dig.position)
-    } else {
-      none
-    }
-}
-
-pub fn App.lift_trowel(edit self) { @under_trowel = none }
-
-pub fn App.scrape(edit self) {
-  require @review is none
-
-  claim @has_kept_finds_safe(old self)
-  claim if old @under_trowel is not none {
-    identical(self, App { ..old self, message: @message })
-  } else {
-    @has_stopped_at_new_find(old self)
-  }
-
-  if @under_trowel is some(find) { return @say_trowel_is_on(find) }
-
-  @stretch = none
-  (before, known) = (@dig.top(@dig.position), @dig.seen.deposits.size)
-  stroke = @dig.scrape()
-  @under_trowel = @dig.showing_find(@dig.position)
-  after = @dig.top(@dig.position)
-  match stroke {
-    :at_bottom => @say_natural()
-    :struck(find) =>
-      @say("Your trowel clicks on {describe(find)}. Bag it with b before you go on.", :good)
-    :removed(spoiled) => {
-      @say(
-        if after == before {
-          "You scrape off some of {@name(before)}, and there's more of it below."
-        } else {
-          "You scrape through {@name(before)}, and {@name(after)} comes up beneath it."
-        }
-      )
-
-      if @dig.seen.deposits.size > known { @add("That's new.", :good) }
-      if spoiled is some(find) { @add("Onto the spoil heap goes {describe(find)}.", :warning) }
-    }
-  }
-}
-
-// Whether her records put a deposit that still shows over the one underfoot, unless that's the
-// gravel.
-spec fn goes_against_diagram(dig: Dig) -> Bool {
-  dig.level(dig.position) > 0 and any square: Square {
-    order.leads_down(dig.diagram.records, dig.top(square), dig.top(dig.position))
-  }
-}
-
-// Whether the dig that she had `before` has been kept for judging, unless she was on the gravel.
-spec fn App.has_stripped_since(self, before: App) -> Bool {
-  if before.dig.level(before.dig.position) == 0 {
-    identical(@before_strips, before.before_strips) and identical(@dig, before.dig)
-  } else {
-    @before_strips.size == before.before_strips.size + 1
-      and identical(@before_strips[before.before_strips.size].value, before.dig)
-  }
-}
-
-// Asks first if stripping would go against her own diagram.
-pub fn App.ask_or_strip(edit self) {
-  require @review is none
-
-  claim @has_kept_finds_safe(old self)
-  claim if old @under_trowel is not none {
-    identical(self, App { ..old self, message: @message })
-  } else if goes_against_diagram(old @dig) {
-    identical(self, App { ..old self, prompt: :strip })
-  } else {
-    @prompt is none and @has_stripped_since(old self)
-  }
-
-  if @under_trowel is some(find) { return @say_trowel_is_on(find) }
-
-  is_diggable = @dig.level(@dig.position) > 0
-  if is_diggable and not @dig.showing_over(@dig.top(@dig.position)).is_empty() {
-    @prompt = :strip
-  } else {
-    @strip()
-  }
-}
-
-// Stripping is too quick to see what lay on what, so it only reports what's new.
-pub fn App.strip(edit self) {
-  require @review is none
-
-  claim @has_stripped_since(old self)
-  claim if old @under_trowel is none {
-    @has_stopped_at_new_find(old self) and @has_kept_finds_safe(old self)
-  }
-
-  @prompt = none
-  if @dig.level(@dig.position) == 0 { return @say_natural() }
-
-  @stretch = none
-  (deposit, known) = (@dig.top(@dig.position), @dig.seen.deposits.size)
-  @before_strips.push(Frozen.of(@dig))
-  stripped = @dig.strip()
-  @under_trowel = @dig.showing_find(@dig.position)
-  @say("You take {stripped.spits.with_noun("bucket", "buckets")} of {@name(deposit)} away.")
-  uncovered = @dig.seen.deposits[known..].map(new => "{@letter(new)}")
-  if not uncovered.is_empty() { @add("New: {words.listed(uncovered)}.", :good) }
-  if stripped.struck > 0 {
-    @add(
-      "You stop at {stripped.struck.with_noun("find", "finds")}: f goes there, and b bags it.",
-      :good,
-    )
-  }
-
-  if stripped.spoiled > 0 {
-    @add("You throw out {stripped.spoiled.with_noun("unbagged find", "unbagged finds")}!", :warning)
-  }
 }
 
 pub fn App.go_to_find(edit self) {
@@ -319,14 +180,6 @@ fn App.erase(edit self, link: Link) {
 pub fn App.finish(edit self) {
   @prompt = none
   @review = Review.of(@dig, @before_strips)
-}
-
-fn App.say_trowel_is_on(edit self, find: Find) {
-  @say("Your trowel is on {describe(find)}. Bag it with b.", :good)
-}
-
-fn App.say_natural(edit self) {
-  @say("This is the natural gravel. There's nothing of the tavern below it.")
 }
 
 fn App.say(edit self, text: Str, tone: Tone = :plain) { @message = Message { text, tone } }

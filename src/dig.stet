@@ -103,6 +103,9 @@ pub fn Dig.level(self, square: Square) -> Size { @levels[square.index()] }
 
 pub fn Dig.top(self, square: Square) -> DepositId { @top_spit(square).deposit }
 
+// Whether she stands on the natural gravel, which can't be dug.
+pub fn Dig.is_on_gravel(self) -> Bool { @level(@position) == 0 }
+
 pub fn Dig.material(self, deposit: DepositId) -> Material { @site.deposits[deposit].material }
 
 // Whether the spit at this place has been dug away.

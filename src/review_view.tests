@@ -379,7 +379,7 @@ test "an entry shows the trench that she saw, and reads as if she had stopped th
     if move == "x" and state.dig.level(state.dig.position) > 0 and state.under_trowel is none {
       // This is the review of a dig with just the one strip.
       var alone = App.of(number, state.dig)
-      alone.strip()
+      alone.stroke(:strip_anyway)
       [reading] = read_digging(alone) else panic("there's one entry")
       seen = trench_from(frame_after(edit session, edit state, "").text(), 2)
       for i, cells in reading.trench {
@@ -416,12 +416,12 @@ test "each of hundreds of entries can be read whole" {
     samples.walk_to(edit state, square)
     while state.letter(state.dig.top(square)) == 'A' {
       state.lift_trowel()
-      state.scrape()
+      state.stroke(:scrape)
     }
 
     while state.dig.level(square) > 0 {
       names.push(state.name(state.dig.top(square)))
-      state.strip()
+      samples.force_strip(edit state)
     }
   }
 
@@ -436,7 +436,7 @@ test "each of hundreds of entries can be read whole" {
 
 test "the longest sentence can be read whole" {
   var state = App.of(1, Dig.new(samples.crowded_site()))
-  state.strip()
+  state.stroke(:strip)
   expect read_digging(state)[0].sentence
     == "A, C, D, E, F, G, H, I, J, K, L, M, N and O still lay on B (flagstone floor). Its edges at !! would have told you."
 }

@@ -148,6 +148,12 @@ pub fn walk_to(edit state: App, goal: Square) {
   }
 }
 
+// Strips the deposit underfoot, even if her trowel has stopped or her diagram is against it.
+pub fn force_strip(edit state: App) {
+  state.lift_trowel()
+  state.stroke(:strip_anyway)
+}
+
 // Where she has dug away a find since `before` that was then neither uncovered nor in her bag.
 pub fn covered_finds_lost(before: Dig, after: Dig) -> List<Place> {
   var lost = List<Place>()

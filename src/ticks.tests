@@ -90,7 +90,7 @@ test "with the whole site stripped, all but the gravel is ticked" {
   var state = App.new(2)
   while first_above_gravel(state.dig) is some(square) {
     samples.walk_to(edit state, square)
-    state.strip()
+    samples.force_strip(edit state)
   }
 
   expect markers_after(edit state, "") == ("ABCDEFGIJKLMNO", "H")

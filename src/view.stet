@@ -188,7 +188,7 @@ fn prompt_keys(edit app: App) {
 
     match (prompt, key) {
       (:pick(purpose, upper), :char(letter)) => app.pick(purpose, upper, letter)
-      (:strip, :char('y')) => app.strip()
+      (:strip, :char('y')) => app.stroke(:strip_anyway)
       (:finish, :char('y')) => app.finish()
       (:new_site, :char('y')) => app = App.new(random_site())
       (:quit, :char('y')) => ui.quit()
@@ -206,8 +206,8 @@ fn trench_keys(edit app: App) {
     }
   }
 
-  if ui.is_pressed(:char(' ')) { app.scrape() }
-  if ui.is_pressed(:char('x')) { app.ask_or_strip() }
+  if ui.is_pressed(:char(' ')) { app.stroke(:scrape) }
+  if ui.is_pressed(:char('x')) { app.stroke(:strip) }
   if ui.is_pressed(:char('e')) { app.follow_edge() }
   if ui.is_pressed(:char('f')) { app.go_to_find() }
   if ui.is_pressed(:char('b')) { app.bag() }

@@ -93,7 +93,10 @@ test "whatever she's told as she digs through a find is shown whole" (number: Si
     if dig.site.column(square).all(spit => spit.find is none) { continue }
     dig.walk_to(square)
     var state = App.of(number, dig)
-    while state.dig.level(square) > 0 and state.dig.showing_find(square) is none { state.scrape() }
+    while state.dig.level(square) > 0 and state.dig.showing_find(square) is none {
+      state.stroke(:scrape)
+    }
+
     for keys in [" ", "x", "f ", "fx", "b", "e"] {
       var branch = copy state
       expect_whole_message(edit branch, keys, columns)
