@@ -72,9 +72,8 @@ pub fn App.of(number: SiteNumber, take dig: Dig) -> App {
 
 pub fn App.letter(self, deposit: DepositId) -> Char { @dig.seen.letter(deposit) }
 
-// As in "C (clay floor)".
 pub fn App.name(self, deposit: DepositId) -> Text {
-  "{@letter(deposit)} ({@dig.material(deposit).title})"
+  words.name(@letter(deposit), @dig.material(deposit))
 }
 
 pub fn App.walk(edit self, direction: Direction) {

@@ -2,11 +2,11 @@
 import extra/term_ui as ui
 import extra/tui { Run, Style }
 import ./chart { Line }
-import ./dig { Dig }
 import ./lettering { Lettering }
 import ./material { Material }
 import ./order { Link }
 import ./plan
+import ./site { Site }
 
 pub const heading = Style { bold: true }
 pub const faint = Style { dim: true }
@@ -42,7 +42,7 @@ pub fn diagram_rows(lettering: Lettering, links: [Link]) -> List<Text> {
 pub fn widest(rows: [Text]) -> Size { rows.map(row => row.char_count()).max() else 0 }
 
 // Shows the rows of a diagram, with each box in its deposit's color.
-pub fn diagram(dig: Dig, lettering: Lettering, rows: [Text]) {
+pub fn diagram(site: Site, lettering: Lettering, rows: [Text]) {
   for row in rows {
     chars = row.char_list()
     runs = List.filled_by(chars.size, at => {
@@ -52,7 +52,7 @@ pub fn diagram(dig: Dig, lettering: Lettering, rows: [Text]) {
         else => chars[at]
       }
 
-      style = lettering.deposit(boxed).map(deposit => plan.text_style(dig.material(deposit)))
+      style = lettering.deposit(boxed).map(id => plan.text_style(site.deposits[id].material))
       Run { text: "{chars[at]}", style: style else Style {} }
     })
 

@@ -55,7 +55,7 @@ fn diagram(app: App, width: Size) {
     return ui.text("Your diagram is too wide to fit here. Press d to see it.", style: faint)
   }
 
-  look.diagram(app.dig, app.dig.seen, rows)
+  look.diagram(app.dig.site.value, app.dig.seen, rows)
 }
 
 fn records(app: App) {

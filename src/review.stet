@@ -3,14 +3,17 @@ import ./dig { Dig, Found, Place, survives_in, was_buried }
 import ./digging { Strip }
 import ./lettering { Lettering }
 import ./marking { Mark }
+import ./material { Material }
 import ./order { DepositId, Link, leads_down }
-import ./site { contact_below, is_contact }
+import ./site { Site, contact_below, is_contact }
 import ./square { Square, all_squares }
+import ./words
 
 // `squares` is everywhere that the two deposits used to touch.
 pub data LostContact { link: Link, squares: List<Square> }
 
 pub data Review {
+  site: Frozen<Site>,
   marks: List<Mark>,
   // The lines of the diagram that a perfect excavation would give.
   lines: List<Link>,
@@ -22,6 +25,14 @@ pub data Review {
   too_soon: Set<DepositId>,
   // Her letters, and then more for the deposits that she never saw.
   lettering: Lettering,
+}
+
+pub fn Review.letter(self, deposit: DepositId) -> Char { @lettering.letter(deposit) }
+
+pub fn Review.material(self, deposit: DepositId) -> Material { @site.deposits[deposit].material }
+
+pub fn Review.name(self, deposit: DepositId) -> Text {
+  words.name(@letter(deposit), @material(deposit))
 }
 
 // Whether the two deposits touched in this square, and she has dug that away.
@@ -60,6 +71,7 @@ pub fn Review.of(dig: Dig, before_strips: [Frozen<Dig>]) -> Review {
   claim every found: Found { result.lost_finds.has(found) == is_lost_find(dig, found) }
 
   // Each of her records is marked, by the ground as it was before she dug.
+  claim result.site == dig.site
   claim result.marks.map(mark => mark.record) == dig.diagram.records
   claim result.marks == marking.mark(dig.site, dig.diagram.records)
 
@@ -111,6 +123,7 @@ pub fn Review.of(dig: Dig, before_strips: [Frozen<Dig>]) -> Review {
   }
 
   Review {
+    site: dig.site,
     marks: marking.mark(dig.site, dig.diagram.records),
     lines: order.direct_links(dig.site.contacts()),
     missed: marking.missed(dig.site, dig.diagram.records),

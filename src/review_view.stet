@@ -2,11 +2,10 @@
 import extra/term_ui as ui
 import extra/tui { Frame, Style }
 import ./app { Bookmark }
-import ./dig { Dig }
 import ./digging { Strip, Timing }
 import ./look { faint, heading, subheading }
 import ./marking { Verdict }
-import ./order { DepositId, Link }
+import ./order { Link }
 import ./plan
 import ./review { Review }
 import ./square { Square, all_squares }
@@ -25,25 +24,21 @@ table Tab  | title: Str {
 // Room for the titles over the two diagrams.
 const min_diagram_width = 30
 
-pub fn show(dig: Dig, review: Review, edit bookmark: Bookmark) {
+pub fn show(review: Review, edit bookmark: Bookmark) {
   ui.tabs("review", Tab.all.map(tab => tab.title), edit bookmark.tab, takes_focus: false)
   match Tab.all[bookmark.tab] {
-    :marks => ui.scroll("marks", () => marks(dig, review))
+    :marks => ui.scroll("marks", () => marks(review))
     :diagrams =>
-      ui.with_size((columns, _) => ui.scroll("diagrams", () => diagrams(dig, review, columns)))
-    :lost => lost_evidence(dig, review, edit bookmark.loss)
-    :digging => strips(dig, review, edit bookmark.entry)
-    :history => ui.scroll("history", () => story.history(dig.site, review.lettering))
-    :section => section(dig, review, edit bookmark.section_row)
+      ui.with_size((columns, _) => ui.scroll("diagrams", () => diagrams(review, columns)))
+    :lost => lost_evidence(review, edit bookmark.loss)
+    :digging => strips(review, edit bookmark.entry)
+    :history => ui.scroll("history", () => story.history(review.site.value, review.lettering))
+    :section => section(review, edit bookmark.section_row)
   }
 }
 
-fn name(dig: Dig, review: Review, deposit: DepositId) -> Text {
-  "{review.lettering.letter(deposit)} ({dig.material(deposit).title})"
-}
-
-fn stated(dig: Dig, review: Review, link: Link) -> Text {
-  "{name(dig, review, link.upper)} over {name(dig, review, link.lower)}"
+fn stated(review: Review, link: Link) -> Text {
+  "{review.name(link.upper)} over {review.name(link.lower)}"
 }
 
 fn summary(review: Review) {
@@ -62,11 +57,10 @@ fn summary(review: Review) {
   }
 }
 
-fn marks(dig: Dig, review: Review) {
+fn marks(review: Review) {
   summary(review)
-  with_verdict(dig, review, :wrong, "Wrong: the ground shows the opposite", Style { color: :red })
+  with_verdict(review, :wrong, "Wrong: the ground shows the opposite", Style { color: :red })
   with_verdict(
-    dig,
     review,
     :clashing,
     "Can't all be true: together these run against the ground",
@@ -76,70 +70,59 @@ fn marks(dig: Dig, review: Review) {
   for link in review.missed {
     is_lost = review.lost_contacts.any(lost => lost.link == link)
     fate = if is_lost { "now dug away" } else { "still in the ground" }
-    ui.label("  {stated(dig, review, link)}, {fate}", style: Style { color: :yellow })
+    ui.label("  {stated(review, link)}, {fate}", style: Style { color: :yellow })
   }
 
-  with_verdict(
-    dig,
-    review,
-    :unknowable,
-    "Not marked: the ground can't say which came first",
-    Style {},
-  )
-  with_verdict(dig, review, :right, "Right", Style { color: :green })
+  with_verdict(review, :unknowable, "Not marked: the ground can't say which came first", Style {})
+  with_verdict(review, :right, "Right", Style { color: :green })
 }
 
-fn with_verdict(dig: Dig, review: Review, verdict: Verdict, title: Str, style: Style) {
+fn with_verdict(review: Review, verdict: Verdict, title: Str, style: Style) {
   chosen = review.marks.filter(mark => mark.verdict == verdict)
   if not chosen.is_empty() { subheading(title) }
-  for mark in chosen {
-    ui.label("  {stated(dig, review, mark.record)}", style: style)
-  }
+  for mark in chosen { ui.label("  {stated(review, mark.record)}", style: style) }
 }
 
 // The two are side by side if they fit.
-fn diagrams(dig: Dig, review: Review, columns: Size) {
-  hers = look.diagram_rows(review.lettering, dig.diagram.records)
+fn diagrams(review: Review, columns: Size) {
+  hers = look.diagram_rows(review.lettering, review.marks.map(mark => mark.record))
   grounds = look.diagram_rows(review.lettering, review.lines)
   left = max(look.widest(hers) + 4, min_diagram_width)
   if left + max(look.widest(grounds), min_diagram_width) < columns {
     ui.row(() => {
-      ui.column(width: :fixed(left), () => titled_diagram(dig, review, "Your diagram", hers))
-      ui.column(
-        width: :fill,
-        () => titled_diagram(dig, review, "What the ground could show", grounds),
-      )
+      ui.column(width: :fixed(left), () => titled_diagram(review, "Your diagram", hers))
+      ui.column(width: :fill, () => titled_diagram(review, "What the ground could show", grounds))
     })
   } else {
-    titled_diagram(dig, review, "Your diagram", hers)
-    titled_diagram(dig, review, "What the ground could show", grounds)
+    titled_diagram(review, "Your diagram", hers)
+    titled_diagram(review, "What the ground could show", grounds)
   }
 }
 
-fn titled_diagram(dig: Dig, review: Review, title: Str, rows: [Text]) {
+fn titled_diagram(review: Review, title: Str, rows: [Text]) {
   subheading(title)
   if rows.is_empty() { ui.label("You recorded nothing.", style: faint) }
-  look.diagram(dig, review.lettering, rows)
+  look.diagram(review.site.value, review.lettering, rows)
 }
 
 // A piece of lost evidence, as the list and the plan show it.
 data Loss { title: Text, story: Text, squares: List<Square>, symbol: Text, style: Style }
 
-fn losses(dig: Dig, review: Review) -> List<Loss> {
+fn losses(review: Review) -> List<Loss> {
   contacts = review.lost_contacts.map(lost => {
     (upper, lower) = (lost.link.upper, lost.link.lower)
     Loss {
-      title: "{review.lettering.letter(upper)} over {name(dig, review, lower)}",
-      story: "{name(dig, review, upper)} lay directly on {name(dig, review, lower)} here. You dug all of that away, and your diagram doesn't have it.",
+      title: "{review.letter(upper)} over {review.name(lower)}",
+      story: "{review.name(upper)} lay directly on {review.name(lower)} here. You dug all of that away, and your diagram doesn't have it.",
       squares: lost.squares,
-      symbol: dig.material(lower).texture,
-      style: plan.style_of(dig.material(lower)),
+      symbol: review.material(lower).texture,
+      style: plan.style_of(review.material(lower)),
     }
   })
 
   finds = review.lost_finds.map(lost => Loss {
-    title: "{if lost.find is :coin(_, _) { "Coin" } else { "Die" }} in {name(dig, review, lost.deposit)}",
-    story: "{name(dig, review, lost.deposit)} held {words.describe(lost.find)}. It went onto the spoil heap unbagged.",
+    title: "{if lost.find is :coin(_, _) { "Coin" } else { "Die" }} in {review.name(lost.deposit)}",
+    story: "{review.name(lost.deposit)} held {words.describe(lost.find)}. It went onto the spoil heap unbagged.",
     squares: [lost.place.square],
     symbol: " {plan.symbol(lost.find)}",
     style: plan.find_style,
@@ -148,8 +131,8 @@ fn losses(dig: Dig, review: Review) -> List<Loss> {
   contacts + finds
 }
 
-fn lost_evidence(dig: Dig, review: Review, edit selected: Size) {
-  all = losses(dig, review)
+fn lost_evidence(review: Review, edit selected: Size) {
+  all = losses(review)
   if all.is_empty() {
     subheading("You dug nothing away unrecorded.")
     return ui.spacer()
@@ -181,7 +164,7 @@ table timing_title(timing: Timing) -> Str {
 const too_soon_style = Style { color: :numbered(231), background: :numbered(196), bold: true }
 const buried_style = Style { color: :numbered(231), background: :numbered(21), bold: true }
 
-fn strips(dig: Dig, review: Review, edit selected: Size) {
+fn strips(review: Review, edit selected: Size) {
   if review.entries.is_empty() {
     subheading("You stripped nothing.")
     return ui.spacer()
@@ -194,11 +177,11 @@ fn strips(dig: Dig, review: Review, edit selected: Size) {
 
     selected = ui.list("strips", review.entries.size, selected, i => {
       entry = review.entries[i]
-      ui.label("{name(dig, review, entry.deposit)}, {timing_title(entry.timing)}")
+      ui.label("{review.name(entry.deposit)}, {timing_title(entry.timing)}")
     })
   })
 
-  ui.text(explanation(dig, review, review.entries[selected]))
+  ui.text(explanation(review, review.entries[selected]))
   ui.spacer()
 }
 
@@ -214,11 +197,11 @@ fn draw_strip(edit frame: Frame, strip: Strip) {
   }
 }
 
-fn explanation(dig: Dig, review: Review, strip: Strip) -> Text {
-  stripped = name(dig, review, strip.deposit)
+fn explanation(review: Review, strip: Strip) -> Text {
+  stripped = review.name(strip.deposit)
   match strip.timing {
     :too_soon(overlaps) => {
-      letters = Set.of(overlaps.map(overlap => "{review.lettering.letter(overlap.upper)}"))
+      letters = Set.of(overlaps.map(overlap => "{review.letter(overlap.upper)}"))
       "{words.listed(letters.keys().sorted())} still lay on {stripped}. Its edges at !! would have told you."
     }
     :not_marked(_) => "Some of {stripped} was still buried, at ??, but no edge could show that."
@@ -226,13 +209,13 @@ fn explanation(dig: Dig, review: Review, strip: Strip) -> Text {
   }
 }
 
-fn section(dig: Dig, review: Review, edit row: Size) {
+fn section(review: Review, edit row: Size) {
   ui.row(height: :fixed(plan.rows + 4), gap: 1, () => {
-    story.section(dig.site, review.lettering, row)
+    story.section(review.site.value, review.lettering, row)
     ui.column(width: :fill, () => {
       ui.label("")
       for deposit in review.lettering.deposits {
-        ui.styled_text(look.legend_entry(review.lettering.letter(deposit), dig.material(deposit)))
+        ui.styled_text(look.legend_entry(review.letter(deposit), review.material(deposit)))
       }
     })
   })

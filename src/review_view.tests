@@ -1,11 +1,13 @@
 // The review's contents are proved, so these check that its pages show them, from left to right.
 import random
 import ./app { App }
+import ./dig { Dig }
 import ./history { SiteNumber }
 import ./keyboard {
   dig_after, down, frame_after, on_small_site, screen_of, smallest, standard, to_review, turn,
   type_keys, up,
 }
+import ./order { DepositId }
 import ./samples
 import ./site { Site }
 

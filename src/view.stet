@@ -120,7 +120,7 @@ fn help_page(edit app: App) {
 }
 
 fn review_page(edit app: App) {
-  if app.review is some(review) { review_view.show(app.dig, review, edit app.bookmark) }
+  if app.review is some(review) { review_view.show(review, edit app.bookmark) }
   if app.prompt is none {
     key_line([("← →", "page"), ("↑ ↓", "move"), ("n", "new site"), ("q", "quit")])
   } else {

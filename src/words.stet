@@ -1,4 +1,5 @@
-// How finds and lists are put into words.
+// How deposits, finds and lists are put into words.
+import ./material { Material }
 import ./site { Find, Year }
 
 table reign(year: Year) -> Str {
@@ -15,6 +16,9 @@ table reign(year: Year) -> Str {
   1727..=1759 => "George II"
   else        => "George III"
 }
+
+// A deposit's name, as in "C (clay floor)".
+pub fn name(letter: Char, material: Material) -> Text { "{letter} ({material.title})" }
 
 pub fn describe(find: Find) -> Text {
   match find {
