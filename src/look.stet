@@ -1,6 +1,6 @@
 // The styles and small widgets that several pages share.
 import extra/term_ui as ui
-import extra/tui { Run, Style }
+import extra/tui { Frame, Run, Style }
 import ./chart { Line }
 import ./lettering { Lettering }
 import ./material { Material }
@@ -22,6 +22,14 @@ pub fn key_line(keys: [(Str, Str)]) {
 pub fn subheading(title: Str) {
   ui.label("")
   ui.label(title, style: heading)
+}
+
+// A panel that's the size of the trench, with whatever `beside` shows to its right.
+pub fn plan_panel(title: Str, draw: fn(edit Frame), beside: fn()) {
+  ui.row(height: :fixed(plan.rows + 2), gap: 1, () => {
+    ui.panel(title, width: :fixed(plan.columns + 2), () => ui.canvas(draw))
+    beside()
+  })
 }
 
 // A deposit's letter, a sample of its texture and its name, padded so that a column can follow.

@@ -52,12 +52,13 @@ pub fn draw(edit frame: Frame, dig: Dig, traced: [Square]) {
 
 // The trench without the student, and with `mark` in each of the `marked` squares.
 pub fn draw_marked(edit frame: Frame, dig: Dig, marked: [Square], mark: Str, style: Style) {
-  draw_ground(edit frame, dig, [], hidden: marked)
+  draw_ground(edit frame, dig, hidden: marked)
   for square in marked { put(edit frame, square, mark, style) }
 }
 
-// The letters keep off the `hidden` squares, which the caller draws over.
-fn draw_ground(edit frame: Frame, dig: Dig, traced: [Square], hidden: [Square]) {
+// The trench without the student. The letters keep off any `hidden` squares, which the caller draws
+// over.
+pub fn draw_ground(edit frame: Frame, dig: Dig, traced: [Square] = [], hidden: [Square] = []) {
   for square in all_squares {
     material = dig.material(dig.top(square))
     put(edit frame, square, material.texture, Style {

@@ -105,6 +105,31 @@ fn titled_diagram(review: Review, title: Str, rows: [Text]) {
   look.diagram(review.site.value, review.lettering, rows)
 }
 
+// A list to choose from, with a plan of the chosen item beside it and a sentence on that below.
+// Only the items that are on the screen are worked out, since there can be hundreds.
+fn illustrated_list(
+  title: Str,
+  count: Size,
+  edit selected: Size,
+  label: fn(Size) -> Text,
+  draw: fn(edit Frame, Size),
+  sentence: fn(Size) -> Text,
+) {
+  drawn = selected
+  look.plan_panel(title, draw: (edit frame) => draw(edit frame, drawn), beside: () => {
+    selected = ui.list(title, count, selected, i => ui.label(label(i)))
+  })
+
+  ui.text(sentence(selected))
+  ui.spacer()
+}
+
+// Stands in for a list that would be empty.
+fn nothing_to_list(sentence: Str) {
+  subheading(sentence)
+  ui.spacer()
+}
+
 // A piece of lost evidence, as the list and the plan show it.
 data Loss { title: Text, story: Text, squares: List<Square>, symbol: Text, style: Style }
 
@@ -133,21 +158,16 @@ fn losses(review: Review) -> List<Loss> {
 
 fn lost_evidence(review: Review, edit selected: Size) {
   all = losses(review)
-  if all.is_empty() {
-    subheading("You dug nothing away unrecorded.")
-    return ui.spacer()
-  }
+  if all.is_empty() { return nothing_to_list("You dug nothing away unrecorded.") }
 
-  ui.row(height: :fixed(plan.rows + 2), gap: 1, () => {
-    ui.panel("Where it was", width: :fixed(plan.columns + 2), () => {
-      ui.canvas((edit frame) => draw_loss(edit frame, all[selected]))
-    })
-
-    selected = ui.list("losses", all.size, selected, i => ui.label(all[i].title))
-  })
-
-  ui.text(all[selected].story)
-  ui.spacer()
+  illustrated_list(
+    "Where it was",
+    all.size,
+    edit selected,
+    label: i => all[i].title,
+    draw: (edit frame, i) => draw_loss(edit frame, all[i]),
+    sentence: i => all[i].story,
+  )
 }
 
 fn draw_loss(edit frame: Frame, loss: Loss) {
@@ -165,24 +185,17 @@ const too_soon_style = Style { color: :numbered(231), background: :numbered(196)
 const buried_style = Style { color: :numbered(231), background: :numbered(21), bold: true }
 
 fn strips(review: Review, edit selected: Size) {
-  if review.entries.is_empty() {
-    subheading("You stripped nothing.")
-    return ui.spacer()
-  }
+  all = review.entries
+  if all.is_empty() { return nothing_to_list("You stripped nothing.") }
 
-  ui.row(height: :fixed(plan.rows + 2), gap: 1, () => {
-    ui.panel("Just before you stripped it", width: :fixed(plan.columns + 2), () => {
-      ui.canvas((edit frame) => draw_strip(edit frame, review.entries[selected]))
-    })
-
-    selected = ui.list("strips", review.entries.size, selected, i => {
-      entry = review.entries[i]
-      ui.label("{review.name(entry.deposit)}, {timing_title(entry.timing)}")
-    })
-  })
-
-  ui.text(explanation(review, review.entries[selected]))
-  ui.spacer()
+  illustrated_list(
+    "Just before you stripped it",
+    all.size,
+    edit selected,
+    label: i => "{review.name(all[i].deposit)}, {timing_title(all[i].timing)}",
+    draw: (edit frame, i) => draw_strip(edit frame, all[i]),
+    sentence: i => explanation(review, all[i]),
+  )
 }
 
 fn draw_strip(edit frame: Frame, strip: Strip) {
@@ -193,7 +206,7 @@ fn draw_strip(edit frame: Frame, strip: Strip) {
       plan.draw_marked(edit frame, before, squares, "!!", too_soon_style)
     }
     :not_marked(buried) => plan.draw_marked(edit frame, before, buried, "??", buried_style)
-    :in_turn => plan.draw_marked(edit frame, before, [], "", Style {})
+    :in_turn => plan.draw_ground(edit frame, before)
   }
 }
 

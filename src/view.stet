@@ -215,13 +215,11 @@ fn trench_keys(edit app: App) {
 
 fn trench(app: App) {
   traced = if app.stretch is some(stretch) { stretch.edges.map(edge => edge.square) } else { [] }
-  ui.row(height: :fixed(plan.rows + 2), gap: 1, () => {
-    ui.panel("Trench", width: :fixed(plan.columns + 2), () => {
-      ui.canvas((edit frame) => plan.draw(edit frame, app.dig, traced))
-    })
-
-    notebook.deposit_list(app)
-  })
+  look.plan_panel(
+    "Trench",
+    draw: (edit frame) => plan.draw(edit frame, app.dig, traced),
+    beside: () => notebook.deposit_list(app),
+  )
 
   underfoot = "You're on {app.name(app.dig.top(app.dig.position))}"
   waiting = app.dig.showing_find(app.dig.position).map(find => ", by {words.describe(find)}")
