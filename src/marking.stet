@@ -3,12 +3,15 @@
 import ./order { Dating, DepositId, Link, Order, leads_down }
 import ./site { Site, contacts_are_enough }
 
+// A record that the ground shows to be neither right nor wrong is unsettled, and gets one of the
+// last two verdicts.
 pub type Verdict =
   | right
   | wrong
-  // The ground can't settle it alone, but it and some of her other records can't all be true.
+  // Listed under "Can't all be true", since it and some of her other records can't.
   | clashing
-  | unknowable
+  // Listed under "Not marked", since nothing speaks against it.
+  | not_marked
 
 pub data Mark { record: Link, verdict: Verdict }
 
@@ -21,7 +24,8 @@ pub spec fn is_revealed(site: Site, link: Link) -> Bool {
 
 pub spec fn opposite(link: Link) -> Link { Link { upper: link.lower, lower: link.upper } }
 
-// Whether no chain of contacts runs either way between the record's deposits.
+// Whether no chain of contacts runs either way between the record's deposits. Such a record is
+// either clashing or not marked.
 spec fn is_unsettled(site: Site, record: Link) -> Bool {
   not leads_down(site.contacts(), record.upper, record.lower)
     and not leads_down(site.contacts(), record.lower, record.upper)
@@ -67,7 +71,7 @@ pub fn mark(site: Site, records: [Link]) -> List<Mark> {
   // The records that pass without a warning could all be true together.
   claim any dating: Dating {
     site.allows(dating) and every one in result {
-      if one.verdict is :right | :unknowable { dating.agrees_with(one.record) }
+      if one.verdict is :right | :not_marked { dating.agrees_with(one.record) }
     }
   }
 
@@ -99,7 +103,7 @@ pub fn mark(site: Site, records: [Link]) -> List<Mark> {
 
   proof contacts_are_enough(site, by_depth)
   prove every one in marks {
-    if one.verdict is :unknowable { by_depth.agrees_with(one.record) }
+    if one.verdict is :not_marked { by_depth.agrees_with(one.record) }
   } by {
     order.depth_agrees_with(together, one.record)
   }
@@ -116,7 +120,7 @@ fn judge(revealed: Order, supposed: Order, record: Link) -> Verdict {
   } else if supposed.is_later(record.lower, record.upper) {
     :clashing
   } else {
-    :unknowable
+    :not_marked
   }
 }
 

@@ -9,14 +9,14 @@ test "a record is judged by the ground, directly or through a chain" {
 }
 
 test "the brick really is later than the clay, but nothing shows it" {
-  expect verdict(over(brick, clay)) == :unknowable and verdict(over(clay, brick)) == :unknowable
+  expect verdict(over(brick, clay)) == :not_marked and verdict(over(clay, brick)) == :not_marked
 }
 
 test "only the records on a circle clash, and the ground's contacts can close it" {
   // The ash lies on the clay, so the brick can't be both over the one and under the other.
   records = [over(clay, brick), over(soil, gravel), over(brick, ash)]
   expect mark(small_site(), records).map(one => one.verdict) == [:clashing, :right, :clashing]
-  expect mark(small_site(), records[..2]).map(one => one.verdict) == [:unknowable, :right]
+  expect mark(small_site(), records[..2]).map(one => one.verdict) == [:not_marked, :right]
 }
 
 test "a pit's side gives no order" {
@@ -24,7 +24,7 @@ test "a pit's side gives no order" {
   materials = site.deposits.map(deposit => deposit.material)
   pit = DepositId(materials.find(:green_cess) else panic("the site has a cess pit"))
   thatch = DepositId(materials.find(:burnt_thatch) else panic("the site has burnt thatch"))
-  expect pit > thatch and mark(site, [over(pit, thatch)])[0].verdict == :unknowable
+  expect pit > thatch and mark(site, [over(pit, thatch)])[0].verdict == :not_marked
 }
 
 test "only the direct links that her records don't imply are missed" {

@@ -73,7 +73,7 @@ fn marks(review: Review) {
     ui.label("  {stated(review, link)}, {fate}", style: Style { color: :yellow })
   }
 
-  with_verdict(review, :unknowable, "Not marked: the ground can't say which came first", Style {})
+  with_verdict(review, :not_marked, "Not marked: the ground can't say which came first", Style {})
   with_verdict(review, :right, "Right", Style { color: :green })
 }
 

@@ -71,7 +71,7 @@ test "each record and each missed link is listed under its own heading" (number:
     (Verdict.right, "Right"),
     (:wrong, "Wrong"),
     (Verdict.clashing, cant_all_be_true),
-    (:unknowable, "Not marked"),
+    (:not_marked, "Not marked"),
   ] {
     chosen = review.marks.filter(mark => mark.verdict == verdict)
     expect listed_under(screen, title)
