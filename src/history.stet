@@ -11,9 +11,9 @@ pub type SiteNumber = u32
 type Room = taproom | kitchen
 type Event = refloor | repair | pit | ash
 
-// What a deposit does to one square: it digs out up to `depth` spits, and then puts back as many
+// How a deposit is laid in one square: it digs out up to `depth` spits, and then puts back as many
 // and `rise` more.
-data Stroke { square: Square, depth: Int = 0, rise: Int = 1 }
+data Laying { square: Square, depth: Int = 0, rise: Int = 1 }
 
 type Builder { site: Site, rng: Rng, wall_x: Int, door_y: Int }
 
@@ -61,7 +61,7 @@ fn Builder.build(edit self) {
 
   // The footing is wider than the wall and runs under the doorway, so the floors lap onto it.
   footing = all_squares.filter(square => (square.x - @wall_x).abs() <= 1)
-  @lay(:wall, footing.map(square => Stroke {
+  @lay(:wall, footing.map(square => Laying {
     square,
     rise: if @is_wall(square) { wall_height } else { 1 },
   }))
@@ -97,7 +97,7 @@ fn Builder.run_the_tavern(edit self) {
 // Soil builds up over the ruin, filling its hollows first.
 fn Builder.abandon(edit self) {
   top = @site.columns.map(column => column.size).max() else panic("the trench has squares")
-  @lay(:soil, all_squares.map(square => Stroke {
+  @lay(:soil, all_squares.map(square => Laying {
     square,
     rise: top + 1 - @site.column(square).size,
   }))
@@ -135,7 +135,7 @@ fn Builder.dig_pit(edit self, room: Room) {
   @lay(:pit, mouth.map(square => {
     to_outside =
       outside.map(other => square.distance_to(other)).min() else panic("no pit fills the trench")
-    Stroke { square, depth: to_outside - 1 }
+    Laying { square, depth: to_outside - 1 }
   }))
 }
 
@@ -155,37 +155,37 @@ fn Builder.spill_ash(edit self, room: Room) {
 }
 
 // Adds a deposit some years after the last one, with a few things lost in it.
-fn Builder.lay(edit self, kind: Kind, strokes: [Stroke]) {
+fn Builder.lay(edit self, kind: Kind, layings: [Laying]) {
   unused = Material.all.filter(material => {
     material.kind == kind and not @site.deposits.any(deposit => deposit.material == material)
   })
 
   material = @rng.choice(unused) else panic("each kind has a material for every event")
   @site.begin(Deposit { material, laid: @site.latest_year() + @rng.between(3, 12) })
-  lucky = @rng.sample(strokes, Size(@rng.between(1, 2)))
-  for stroke in strokes {
-    lost = if lucky.has(stroke) {
+  lucky = @rng.sample(layings, Size(@rng.between(1, 2)))
+  for laying in layings {
+    lost = if lucky.has(laying) {
       some(lose_something(edit @rng, @site.latest_year()))
     } else {
       none
     }
 
-    apply(edit @site, stroke, lost)
+    apply(edit @site, laying, lost)
   }
 }
 
 // Whatever is dug out goes back in with the fill, so a pit may hold coins far older than itself.
-fn apply(edit site: Site, stroke: Stroke, lost: Find?) {
+fn apply(edit site: Site, laying: Laying, lost: Find?) {
   proved require existed_by(lost, site.latest_year())
 
   var dug_out = List<Find?>()
-  while dug_out.size < stroke.depth and site.column(stroke.square).size > 1 {
-    dug_out.push(site.cut(stroke.square))
+  while dug_out.size < laying.depth and site.column(laying.square).size > 1 {
+    dug_out.push(site.cut(laying.square))
   }
 
-  for find in dug_out { site.heap(stroke.square, find) }
-  site.heap(stroke.square, lost)
-  for _ in 1..stroke.rise { site.heap(stroke.square) }
+  for find in dug_out { site.heap(laying.square, find) }
+  site.heap(laying.square, lost)
+  for _ in 1..laying.rise { site.heap(laying.square) }
 }
 
 fn lose_something(edit rng: Rng, year: Year) -> Find {
@@ -200,7 +200,7 @@ fn lose_something(edit rng: Rng, year: Year) -> Find {
   :coin(Denomination.all[rng.below(Denomination.all.size)], year - age)
 }
 
-fn spread(squares: [Square]) -> List<Stroke> { squares.map(square => Stroke { square }) }
+fn spread(squares: [Square]) -> List<Laying> { squares.map(square => Laying { square }) }
 
 // An ellipse with a ragged edge.
 fn Builder.blob(edit self, center: Square, reach_x: Int, reach_y: Int) -> List<Square> {

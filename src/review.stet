@@ -20,8 +20,8 @@ pub data Review {
   missed: List<Link>,
   lost_contacts: List<LostContact>,
   lost_finds: List<Found>,
-  // The strips that the page on her digging lists.
-  entries: List<Strip>,
+  // The entries of the Digging page. Each stands for a run of strips of one deposit.
+  listed_strips: List<Strip>,
   too_soon: Set<DepositId>,
   // Her letters, and then more for the deposits that she never saw.
   lettering: Lettering,
@@ -95,7 +95,7 @@ pub fn Review.of(dig: Dig, before_strips: [Frozen<Dig>]) -> Review {
   }
 
   // Each entry is one of her strips, with the verdict that the ground just before it calls for.
-  claim every entry in result.entries {
+  claim every entry in result.listed_strips {
     before_strips.has(entry.before)
       and entry.deposit == entry.before.top(entry.before.position)
       and digging.is_verdict_on(entry.before.value, entry.timing)
@@ -110,7 +110,7 @@ pub fn Review.of(dig: Dig, before_strips: [Frozen<Dig>]) -> Review {
   }
 
   claim every deposit in result.too_soon {
-    any entry in result.entries { entry.deposit == deposit and entry.timing is :too_soon(_) }
+    any entry in result.listed_strips { entry.deposit == deposit and entry.timing is :too_soon(_) }
   }
 
   proof marking.contacts_have_no_circle(dig.site)
@@ -129,7 +129,7 @@ pub fn Review.of(dig: Dig, before_strips: [Frozen<Dig>]) -> Review {
     missed: marking.missed(dig.site, dig.diagram.records),
     lost_contacts: lost_contacts(dig),
     lost_finds: lost_finds(dig),
-    entries: digging.entries(strips),
+    listed_strips: digging.entries(strips),
     too_soon: digging.stripped_too_soon(strips),
     lettering,
   }

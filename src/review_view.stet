@@ -185,7 +185,7 @@ const too_soon_style = Style { color: :numbered(231), background: :numbered(196)
 const buried_style = Style { color: :numbered(231), background: :numbered(21), bold: true }
 
 fn strips(review: Review, edit selected: Size) {
-  all = review.entries
+  all = review.listed_strips
   if all.is_empty() { return nothing_to_list("You stripped nothing.") }
 
   illustrated_list(

@@ -260,9 +260,9 @@ test "the list in Dug away ends with a row for each find that she threw out" {
 }
 
 // The Digging page with one entry chosen. `trench` has the two cells of each square.
-data Reading { entry: Text, trench: List<Text>, sentence: Text }
+data ShownEntry { label: Text, trench: List<Text>, sentence: Text }
 
-fn Reading.squares_with(self, mark: Str) -> List<Square> {
+fn ShownEntry.squares_with(self, mark: Str) -> List<Square> {
   all_squares.filter(square => @trench[square.index()] == mark)
 }
 
@@ -272,13 +272,13 @@ fn trench_from(screen: Str, top: Size) -> List<Text> {
 }
 
 // Ends the dig, and goes down the Digging page on the smallest screen, to its last entry.
-fn read_digging(take dug: App) -> List<Reading> {
-  var state = dug, session = ui.Session.new(smallest), readings = List<Reading>()
+fn read_digging(take dug: App) -> List<ShownEntry> {
+  var state = dug, session = ui.Session.new(smallest), entries = List<ShownEntry>()
   var frame = frame_after(edit session, edit state, to_review(:digging))
-  while state.bookmark.entry == readings.size {
+  while state.bookmark.entry == entries.size {
     screen = frame.text()
-    readings.push(Reading {
-      entry: ui.highlighted_text(frame).trim_prefix("Digging\n"),
+    entries.push(ShownEntry {
+      label: ui.highlighted_text(frame).trim_prefix("Digging\n"),
       trench: trench_from(screen, 3),
       sentence: screen.lines()[18..21].join(" ").trim(),
     })
@@ -286,7 +286,7 @@ fn read_digging(take dug: App) -> List<Reading> {
     frame = frame_after(edit session, edit state, down)
   }
 
-  readings
+  entries
 }
 
 test "Digging comes between Dug away and Real history" {
@@ -295,7 +295,7 @@ test "Digging comes between Dug away and Real history" {
 
 test "going back to the soil after bagging a find makes one entry, which is the first" {
   [soil] = read_digging(dig_after(2, "xfbx")) else panic("there's one entry")
-  expect soil.entry == "A (garden soil), in turn"
+  expect soil.label == "A (garden soil), in turn"
   expect soil.sentence == "Nothing lay on A (garden soil)."
   expect soil.squares_with("'.").size == square.area - 1 and soil.squares_with("A.").size == 1
 }
@@ -307,7 +307,7 @@ test "scraping isn't judged, and nor is x on the gravel" {
 
 test "a floor that was stripped too soon shows the edges that would have told her" {
   [_, floor] = read_digging(dig_after(2, "xx")) else panic("there are two entries")
-  expect floor.entry == "B (brick floor), too soon"
+  expect floor.label == "B (brick floor), too soon"
   expect floor.squares_with("!!").size == 24 and floor.trench.has("B┬") and floor.trench.has("┴┬")
   expect floor.sentence
     == "C, F and J still lay on B (brick floor). Its edges at !! would have told you."
@@ -315,13 +315,13 @@ test "a floor that was stripped too soon shows the edges that would have told he
 
 test "being asked first has no bearing on the verdict" {
   expect read_digging(dig_after(2, "xrfcrcbx xy")) == read_digging(dig_after(2, "xx"))
-  expect read_digging(dig_after(8, "xrbfxy"))[1].entry == "F (bottle pit), in turn"
+  expect read_digging(dig_after(8, "xrbfxy"))[1].label == "F (bottle pit), in turn"
   expect read_digging(dig_after(2, "xrfcrcbxn")).size == 1
 }
 
 test "a deposit that was buried beyond the wall isn't marked" {
   [_, cinders] = read_digging(dig_after(29, "xx")) else panic("there are two entries")
-  expect cinders.entry == "I (cinders), not marked"
+  expect cinders.label == "I (cinders), not marked"
   wall = cinders.squares_with("##").map(square => square.x).min() else panic("the wall shows")
   buried = cinders.squares_with("??")
   expect buried.size == 20 and buried.all(square => square.x < wall)
@@ -331,28 +331,28 @@ test "a deposit that was buried beyond the wall isn't marked" {
 
 test "the soil that's left at a coin lies on the floor, until she takes it off" {
   [_, floor] = read_digging(dig_after(7, "xx")) else panic("there are two entries")
-  expect floor.entry == "H (flagstone floor), too soon"
+  expect floor.label == "H (flagstone floor), too soon"
   coin = samples.at(19, 10)
   expect floor.trench[coin.index()] == " $"
   expect floor.squares_with("!!") == all_squares.filter(square => square.distance_to(coin) == 1)
   expect floor.sentence
     == "A still lay on H (flagstone floor). Its edges at !! would have told you."
-  expect read_digging(dig_after(7, "xfbxx")).map(reading => reading.entry)
+  expect read_digging(dig_after(7, "xfbxx")).map(shown => shown.label)
     == ["A (garden soil), in turn", "H (flagstone floor), in turn"]
 }
 
 test "a deposit has a second entry if she stripped another in between" {
-  readings = read_digging(dig_after(31, "xxhxx"))
-  expect readings.map(reading => reading.entry) == [
+  entries = read_digging(dig_after(31, "xxhxx"))
+  expect entries.map(shown => shown.label) == [
     "A (garden soil), in turn",
     "G (burnt thatch), too soon",
     "B (mortar floor), too soon",
     "G (burnt thatch), too soon",
   ]
 
-  expect readings.map(reading => reading.squares_with("!!").size) == [0, 3, 7, 5]
+  expect entries.map(shown => shown.squares_with("!!").size) == [0, 3, 7, 5]
   for i, named in ["B", "C", "K"] {
-    expect readings[i + 1].sentence.starts_with("{named} still lay on ")
+    expect entries[i + 1].sentence.starts_with("{named} still lay on ")
   }
 }
 
@@ -375,25 +375,25 @@ test "an entry shows the trench that she saw, and reads as if she had stopped th
 ) {
   set_time_limit(180s)
   var state = App.new(number), session = ui.Session.new(smallest), rng = random.new(seed)
-  var expected = List<Reading>(), last_stripped: DepositId? = none
+  var expected = List<ShownEntry>(), last_stripped: DepositId? = none
   for _ in 0..rng.below(25) {
     move = moves[rng.below(moves.size)]
     if move == "x" and state.dig.level(state.dig.position) > 0 and state.under_trowel is none {
       // This is the review of a dig with just the one strip.
       var alone = App.of(number, state.dig)
       alone.stroke(:strip_anyway)
-      [reading] = read_digging(alone) else panic("there's one entry")
+      [shown] = read_digging(alone) else panic("there's one entry")
       seen = trench_from(frame_after(edit session, edit state, "").text(), 2)
-      for i, cells in reading.trench {
+      for i, cells in shown.trench {
         is_drawn_over = [cells, seen[i]].any(two => two[0] is '!' | '?' | '@' | 'A'..='Z')
         expect is_drawn_over or cells == seen[i]
       }
 
       deposit = state.dig.top(state.dig.position)
-      if last_stripped != deposit { expected.push(reading) }
+      if last_stripped != deposit { expected.push(shown) }
       last_stripped = deposit
       edit entry = expected[expected.size - 1]
-      if badness(reading) > badness(entry) { entry = reading }
+      if badness(shown) > badness(entry) { entry = shown }
     }
 
     _ = frame_after(edit session, edit state, if move == "x" { "xy" } else { move })
@@ -405,8 +405,8 @@ test "an entry shows the trench that she saw, and reads as if she had stopped th
   if not expected.is_empty() { expect read_digging(state) == expected }
 }
 
-fn badness(reading: Reading) -> Int {
-  ["in turn", "not marked", "too soon"].find_where(verdict => reading.entry.ends_with(verdict))
+fn badness(shown: ShownEntry) -> Int {
+  ["in turn", "not marked", "too soon"].find_where(verdict => shown.label.ends_with(verdict))
     else panic("an entry ends in its verdict")
 }
 
@@ -428,11 +428,11 @@ test "each of hundreds of entries can be read whole" {
   }
 
   names.dedup()
-  readings = read_digging(state)
-  expect readings.size == names.size and names.size > 400
-  for i, reading in readings {
-    expect reading.entry.starts_with("{names[i]}, ") and badness(reading) >= 0
-    expect reading.sentence.contains(names[i]) and reading.sentence.ends_with(".")
+  entries = read_digging(state)
+  expect entries.size == names.size and names.size > 400
+  for i, shown in entries {
+    expect shown.label.starts_with("{names[i]}, ") and badness(shown) >= 0
+    expect shown.sentence.contains(names[i]) and shown.sentence.ends_with(".")
   }
 }
 
