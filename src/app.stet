@@ -49,8 +49,8 @@ pub type App {
   // The review that she's shown is that of her dig as it stands.
   claim if @review is some(shown) { shown == Review.of(@dig, @before_strips) }
 
-  // No command loses a find that wasn't already in view.
-  claim every method { @dig.has_lost_no_unseen_find(old @dig) }
+  // No command loses a find that wasn't already uncovered.
+  claim every method { @dig.has_lost_only_uncovered_finds(old @dig) }
 
   // No command changes the ground that an earlier strip is judged by, and only stripping is judged.
   claim every method {

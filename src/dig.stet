@@ -50,8 +50,9 @@ pub type Dig {
     place.level >= @levels[place.square.index()] and place.level > 0
   }
 
-// Whether each find that's gone since `before` was by then in her bag, or in view on the surface.
-pub spec fn Dig.has_lost_no_unseen_find(self, before: Dig) -> Bool {
+// Whether each find that's gone since `before` was by then in her bag, or uncovered. That says
+// nothing of what she saw, since keys can be typed ahead of the screen.
+pub spec fn Dig.has_lost_only_uncovered_finds(self, before: Dig) -> Bool {
   every square: Square {
     every level in @level(square) + 1..before.level(square) + 1 {
       before.site.column(square)[level].find is none
@@ -258,7 +259,7 @@ spec fn Dig.has_cleared(self, before: Dig, deposit: DepositId, square: Square) -
 // What holds partway through stripping, once the first `done` squares are finished.
 spec fn Dig.is_stripped_up_to(self, before: Dig, deposit: DepositId, done: Int) -> Bool {
   @has_only_lost(before, deposit)
-    and @has_lost_no_unseen_find(before)
+    and @has_lost_only_uncovered_finds(before)
     and @struck.has_all(before.struck)
     and (every place in @struck {
       before.struck.has(place) or (place.square.index() < done and @top(place.square) == deposit)
@@ -272,7 +273,7 @@ spec fn Dig.is_stripped_up_to(self, before: Dig, deposit: DepositId, done: Int) 
 // turns up.
 pub fn Dig.strip(edit self) -> Stripped {
   claim @has_only_lost(old self, (old self).top(old @position))
-  claim @has_lost_no_unseen_find(old self)
+  claim @has_lost_only_uncovered_finds(old self)
   claim every square: Square {
     @has_cleared(old self, (old self).top(old @position), square)
   }
@@ -308,7 +309,7 @@ pub fn Dig.strip(edit self) -> Stripped {
   stripped
 }
 
-// The first stroke at a find only uncovers it, so nothing is ever lost without a warning.
+// The first stroke at a find only uncovers it, and the next throws it out.
 fn Dig.scrape_at(edit self, square: Square) -> Scrape {
   claim @site == old @site and @bag == old @bag and @diagram == old @diagram
   claim (result is :at_bottom) == ((old self).level(square) == 0)
@@ -317,7 +318,7 @@ fn Dig.scrape_at(edit self, square: Square) -> Scrape {
       == (old @levels)[i] - if i == square.index() and result is :removed(_) { 1 } else { 0 }
   }
 
-  // A find that stops the trowel comes into view, and only one that was in view is thrown out.
+  // A find that stops the trowel is uncovered, and only an uncovered one is thrown out.
   claim if result is :struck(hit) {
     (old self).showing_find(square) is none and @showing_find(square) == hit
   }
