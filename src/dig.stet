@@ -309,7 +309,7 @@ pub fn Dig.strip(edit self) -> Stripped {
   stripped
 }
 
-// The first stroke at a find only uncovers it, and the next throws it out.
+// The first stroke at a find only uncovers it. The next throws it out, unless it's been bagged.
 fn Dig.scrape_at(edit self, square: Square) -> Scrape {
   claim @site == old @site and @bag == old @bag and @diagram == old @diagram
   claim (result is :at_bottom) == ((old self).level(square) == 0)
